@@ -1,0 +1,19 @@
+# Notes
+
+## Open questions
+- **Can a scope's grace period outlast the scope around it?** Here it can't: when a scope lapses,
+  everything inside it lapses too. Otherwise a parent would be handed back before its child, or be
+  kept after passes had stopped asking for it. To keep a subtree, give its top scope the grace.
+- **Is an abandoned pass undone?** Here it isn't. States that it made or changed stay, so that they
+  are still handed back one day, and a scope that it visited starts its grace period afresh.
+- **How is a repeated key reported?** Here the second use fails at once, and enters nothing. The
+  caller may catch that and go on with the pass.
+
+## Rules that must always hold
+1. An entry that I visit in every pass keeps its state, however I reorder its keyed siblings.
+2. If I use a key twice in one scope during a pass, I'm told, and the two never share a state.
+3. Every entry that lapses is handed back to me exactly once. No state just disappears.
+4. I get children back before their parents.
+5. A pass that I abandon expires nothing, and uses up nobody's grace.
+6. What's inside a scope that I skip is kept.
+7. A scope that I stop visiting lapses when its grace period is over, no sooner and no later.
