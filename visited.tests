@@ -1,0 +1,99 @@
+type Counts = VisitedMap<Text, Int>
+
+// Enters a scope, and counts the visit in its state.
+fn enter_and_count(edit map: Counts, key: Str) {
+  map.enter(key)
+  map.state(() => 0) += 1
+}
+
+fn count_each(edit map: Counts, keys: [Str]) {
+  for key in keys {
+    enter_and_count(edit map, key)
+    map.leave()
+  }
+}
+
+// Ends the pass, and describes what lapsed, as in "/a/b=1 /a=2".
+fn finish(edit map: Counts) -> Text {
+  map.end_pass().map(entry => "{path_text(entry.path)}={entry.state}").join(" ")
+}
+
+fn flat_pass(edit map: Counts, keys: [Str]) -> Text {
+  map.begin_pass()
+  count_each(edit map, keys)
+  finish(edit map)
+}
+
+// Visits `outer`, and each of the keys inside it.
+fn nested_pass(edit map: Counts, outer: Str, keys: [Str]) -> Text {
+  map.begin_pass()
+  enter_and_count(edit map, outer)
+  count_each(edit map, keys)
+  map.leave()
+  finish(edit map)
+}
+
+test "an entry keeps its state when its siblings are reordered, added and dropped" {
+  var map = Counts.new()
+  expect flat_pass(edit map, ["a", "b"]) == ""
+  expect flat_pass(edit map, ["c", "b", "a"]) == ""
+  expect flat_pass(edit map, ["a", "c"]) == "/b=2"
+  expect map.get([:key("a")]) == 3 and map.get([:key("c")]) == 2
+}
+
+test "a lapsed entry is handed back once, and starts afresh if its key returns" {
+  var map = Counts.new()
+  _ = flat_pass(edit map, ["a"])
+  expect flat_pass(edit map, []) == "/a=1" and map.get([:key("a")]) is none
+  expect flat_pass(edit map, []) == ""
+  expect flat_pass(edit map, ["a"]) == "" and map.get([:key("a")]) == 1
+}
+
+test "children are handed back before their parent" {
+  var map = Counts.new()
+  _ = nested_pass(edit map, "a", ["x", "y"])
+  expect nested_pass(edit map, "b", ["x"]) == "/a/y=1 /a/x=1 /a=1"
+}
+
+test "a scope that has no state isn't handed back, but its contents are" {
+  var map = Counts.new()
+  map.begin_pass()
+  map.enter("group")
+  count_each(edit map, ["x"])
+  map.leave()
+  _ = map.end_pass()
+  expect flat_pass(edit map, []) == "/group/x=1"
+}
+
+test "a key that's used twice in one scope is reported, and the pass can go on" {
+  var map = Counts.new()
+  map.begin_pass()
+  enter_and_count(edit map, "a")
+  count_each(edit map, ["a", "b"])
+  expect map.enter("a") fails DuplicateKey { path: [:key("a"), :key("a")] }
+  expect map.path() == [:key("a")]
+  map.leave()
+  count_each(edit map, ["b"])
+  expect finish(edit map) == "" and map.get([:key("a"), :key("a")]) == 1
+}
+
+expect "{DuplicateKey<Int> { path: [:key(7), :nth(0), :key(8)] }}"
+  == "a key was used twice in one pass: /7/#0/8"
+
+test "get can edit a state, and doesn't keep it alive" {
+  var map = Counts.new()
+  _ = flat_pass(edit map, ["a"])
+  map.begin_pass()
+  if edit map.get([:key("a")]) is some(count) { count = 40 }
+  expect finish(edit map) == "/a=40"
+}
+
+data NoRoom {}
+
+test "if a state can't be made, the scope stays open and has none" {
+  var map = Counts.new()
+  map.begin_pass()
+  map.enter("a")
+  expect map.state(() => fail NoRoom {}) fails NoRoom {}
+  expect map.get([:key("a")]) is none and map.state(() => 5) == 5
+}
