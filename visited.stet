@@ -29,7 +29,11 @@ pub fn path_text<K: Shown>(path: [Step<K>]) -> Text {
 }
 
 // A scope that the pass has entered, and hasn't left yet.
-type OpenScope<K: Key + Copy + Owned, S: Owned> { id: ScopeId<K, S>, children_entered: Size = 0 }
+type OpenScope<K: Key + Copy + Owned, S: Owned> {
+  id: ScopeId<K, S>,
+  children_entered: Size = 0,
+  next_nth: Size = 0,
+}
 
 // Keeps states of type S in nested scopes, whose keys have type K.
 pub type VisitedMap<K: Key + Copy + Owned, S: Owned> {
@@ -69,6 +73,17 @@ pub fn VisitedMap.enter(edit self, take key: K) fails DuplicateKey<K> {
 
   child = @tree.child_or_insert(@current().id, :key(key))
   if @tree.visits(child).last_pass == @pass { fail DuplicateKey { path: @tree.path(child) } }
+  @current().children_entered += 1
+  @visit(child)
+}
+
+// Enters the next scope by order of appearance. Keyed siblings aren't counted, so they can come and
+// go without disturbing it.
+pub fn VisitedMap.enter_next(edit self) {
+  require @is_in_pass()
+
+  child = @tree.child_or_insert(@current().id, :nth(@current().next_nth))
+  @current().next_nth += 1
   @current().children_entered += 1
   @visit(child)
 }

@@ -97,3 +97,34 @@ test "if a state can't be made, the scope stays open and has none" {
   expect map.state(() => fail NoRoom {}) fails NoRoom {}
   expect map.get([:key("a")]) is none and map.state(() => 5) == 5
 }
+
+fn count_next(edit map: Counts) {
+  map.enter_next()
+  map.state(() => 0) += 1
+  map.leave()
+}
+
+test "scopes without keys are matched by their order, which keyed siblings don't disturb" {
+  var map = Counts.new()
+  map.begin_pass()
+  for _ in 0..3 { count_next(edit map) }
+  expect finish(edit map) == ""
+
+  map.begin_pass()
+  count_each(edit map, ["banner"])
+  count_next(edit map)
+  count_each(edit map, ["notice"])
+  count_next(edit map)
+  expect finish(edit map) == "/#2=1"
+  expect map.get([:nth(0)]) == 2 and map.get([:nth(1)]) == 2
+}
+
+test "each scope numbers its own children, and a number isn't mistaken for a key" {
+  var map = VisitedMap<Int, Text>.new()
+  map.begin_pass()
+  map.enter_next()
+  map.leave()
+  map.enter(0)
+  map.enter_next()
+  expect map.path() == [:key(0), :nth(0)]
+}
