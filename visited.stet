@@ -33,6 +33,7 @@ type OpenScope<K: Key + Copy + Owned, S: Owned> {
   id: ScopeId<K, S>,
   children_entered: Size = 0,
   next_nth: Size = 0,
+  keeps_contents: Bool = false,
 }
 
 // Keeps states of type S in nested scopes, whose keys have type K.
@@ -45,8 +46,8 @@ pub type VisitedMap<K: Key + Copy + Owned, S: Owned> {
   // The root comes first, and the current scope last. It's empty between passes.
   open: List<OpenScope<K, S>> = [],
 
-  // The scopes that this pass left without entering all their children. Ending the pass looks only
-  // at these, so it costs nothing where nothing has gone.
+  // The scopes that this pass left without entering or keeping all their children. Ending the pass
+  // looks only at these, so it costs nothing for a scope that's unchanged or skipped.
   incomplete: List<ScopeId<K, S>> = [],
 }
 
@@ -106,6 +107,33 @@ pub fn VisitedMap.state<K: Key + Copy + Owned, S: Owned, E>(
   @tree.state_or_insert(@current().id, make)
 }
 
+// Has this pass keep the current scope's children that it doesn't enter, with everything inside
+// them. Call it once a scope turns out to be collapsed or unchanged, or when only some of its rows
+// are on screen.
+pub fn VisitedMap.keep_contents(edit self) {
+  require @is_in_pass()
+
+  @current().keeps_contents = true
+}
+
+// Visits the scope that has this key without going into it, and keeps everything inside it.
+pub fn VisitedMap.skip(edit self, take key: K) fails DuplicateKey<K> {
+  require @is_in_pass()
+
+  @enter(key)
+  @keep_contents()
+  @leave()
+}
+
+// Like `skip`, for the next scope by order of appearance.
+pub fn VisitedMap.skip_next(edit self) {
+  require @is_in_pass()
+
+  @enter_next()
+  @keep_contents()
+  @leave()
+}
+
 // Returns the current scope's path, which `get` accepts later.
 pub fn VisitedMap.path(self) -> List<Step<K>> {
   require @is_in_pass()
@@ -140,5 +168,6 @@ fn VisitedMap.visit(edit self, id: ScopeId<K, S>) {
 
 fn VisitedMap.close_current(edit self) {
   scope = @open.pop() else panic("a pass is open")
+  if scope.keeps_contents { return }
   if scope.children_entered < @tree.child_count(scope.id) { @incomplete.push(scope.id) }
 }

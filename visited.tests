@@ -128,3 +128,50 @@ test "each scope numbers its own children, and a number isn't mistaken for a key
   map.enter_next()
   expect map.path() == [:key(0), :nth(0)]
 }
+
+test "a skipped scope keeps its contents for as long as it's skipped" {
+  var map = Counts.new()
+  _ = nested_pass(edit map, "a", ["x", "y"])
+  for _ in 0..3 {
+    map.begin_pass()
+    map.skip("a")
+    expect map.enter("a") fails DuplicateKey { .. }
+    expect finish(edit map) == ""
+  }
+
+  expect nested_pass(edit map, "a", ["x"]) == "/a/y=1"
+  expect map.get([:key("a"), :key("x")]) == 2
+}
+
+test "skipping a scope without a key holds its place in the order" {
+  var map = Counts.new()
+  map.begin_pass()
+  map.enter_next()
+  count_each(edit map, ["x"])
+  map.leave()
+  count_next(edit map)
+  _ = map.end_pass()
+
+  map.begin_pass()
+  map.skip_next()
+  count_next(edit map)
+  expect finish(edit map) == ""
+  expect map.get([:nth(0), :key("x")]) == 1 and map.get([:nth(1)]) == 2
+}
+
+test "keeping a scope's contents doesn't cover the children that the pass goes into" {
+  var map = Counts.new()
+  _ = nested_pass(edit map, "a", ["x"])
+
+  map.begin_pass()
+  map.keep_contents()
+  enter_and_count(edit map, "b")
+  count_each(edit map, ["y"])
+  map.leave()
+  expect finish(edit map) == ""
+
+  map.begin_pass()
+  count_each(edit map, ["b"])
+  map.keep_contents()
+  expect finish(edit map) == "/b/y=1"
+}
