@@ -11,7 +11,13 @@ pub type Step<K> = key(K) | nth(Size)
 pub data Lapsed<K, S> { path: List<Step<K>>, state: S }
 
 // What the passes remember about a scope.
-pub data Visits { last_pass: Int = 0 }
+pub data Visits {
+  last_pass: Int = 0,
+
+  // How many passes have missed the scope since its last visit, and how many may.
+  missed: Int = 0,
+  grace: Int = 0,
+}
 
 pub type Scope<K: Key + Copy + Owned, S: Owned> {
   link: Link<K, S>?,  // Only the root has none.

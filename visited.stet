@@ -134,6 +134,16 @@ pub fn VisitedMap.skip_next(edit self) {
   @leave()
 }
 
+// Lets the current scope and its contents survive this many passes that miss it. The next one
+// expires it, and a visit starts the count again. The setting stays until it's changed, and is 0 at
+// first. A pass only misses a scope if it goes into the scope's parent and doesn't keep its
+// contents. When the parent lapses, so does the scope, whatever its grace.
+pub fn VisitedMap.set_grace(edit self, passes: Int) {
+  require @is_in_pass(), passes >= 0
+
+  @tree.visits(@current().id).grace = passes
+}
+
 // Returns the current scope's path, which `get` accepts later.
 pub fn VisitedMap.path(self) -> List<Step<K>> {
   require @is_in_pass()
@@ -151,7 +161,13 @@ pub fn VisitedMap.end_pass(edit self) -> List<Lapsed<K, S>> {
     // Going backward, a removal only moves a child that has been looked at already.
     for position in reverse 0..@tree.child_count(parent) {
       child = @tree.child_at(parent, position)
-      if @tree.visits(child).last_pass != @pass { @tree.remove(child, edit lapsed) }
+      edit visits = @tree.visits(child)
+      if visits.last_pass == @pass { continue }
+      if visits.missed < visits.grace {
+        visits.missed += 1
+      } else {
+        @tree.remove(child, edit lapsed)
+      }
     }
   }
 
@@ -162,7 +178,9 @@ pub fn VisitedMap.end_pass(edit self) -> List<Lapsed<K, S>> {
 fn VisitedMap.current(self) -> edit OpenScope<K, S> { @open[@open.size - 1] }
 
 fn VisitedMap.visit(edit self, id: ScopeId<K, S>) {
-  @tree.visits(id).last_pass = @pass
+  edit visits = @tree.visits(id)
+  visits.last_pass = @pass
+  visits.missed = 0
   @open.push(OpenScope { id })
 }
 

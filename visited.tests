@@ -175,3 +175,54 @@ test "keeping a scope's contents doesn't cover the children that the pass goes i
   map.keep_contents()
   expect finish(edit map) == "/b/y=1"
 }
+
+// Returns a map that has the entries /a and /a/x, with these grace periods.
+fn with_grace(outer: Int, inner: Int) -> Counts {
+  var map = Counts.new()
+  map.begin_pass()
+  enter_and_count(edit map, "a")
+  map.set_grace(outer)
+  enter_and_count(edit map, "x")
+  map.set_grace(inner)
+  map.leave()
+  map.leave()
+  _ = map.end_pass()
+  map
+}
+
+test "a scope and its contents survive exactly as many missed passes as its grace" {
+  grace = each(0..4)
+  var map = with_grace(grace, 0)
+  for _ in 0..grace { expect flat_pass(edit map, []) == "" }
+  expect flat_pass(edit map, []) == "/a/x=1 /a=1"
+}
+
+test "a visit starts the grace period again" {
+  var map = with_grace(1, 0)
+  for _ in 0..3 {
+    expect flat_pass(edit map, []) == ""
+    expect nested_pass(edit map, "a", ["x"]) == ""
+  }
+
+  expect map.get([:key("a"), :key("x")]) == 4
+}
+
+test "a scope's grace isn't used up while its parent is skipped or absent" {
+  var map = with_grace(1, 1)
+  expect flat_pass(edit map, []) == ""
+  map.begin_pass()
+  map.skip("a")
+  expect finish(edit map) == ""
+  expect nested_pass(edit map, "a", []) == ""
+  expect nested_pass(edit map, "a", []) == "/a/x=1"
+}
+
+test "a scope lapses with its parent, whatever its own grace" {
+  var map = with_grace(0, 5)
+  expect flat_pass(edit map, []) == "/a/x=1 /a=1"
+}
+
+test "the largest grace doesn't overflow" {
+  var map = with_grace(Int.max_value(), 0)
+  for _ in 0..3 { expect flat_pass(edit map, []) == "" }
+}
