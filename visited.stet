@@ -175,6 +175,25 @@ pub fn VisitedMap.end_pass(edit self) -> List<Lapsed<K, S>> {
   lapsed
 }
 
+// Gives up the pass, at any depth. It expires nothing and uses up no grace. What it did to states
+// stays done, so those that it made will be handed back like any others.
+pub fn VisitedMap.abandon_pass(edit self) {
+  require @is_in_pass()
+
+  @open.clear()
+  @incomplete.clear()
+}
+
+// Removes every entry, whatever its grace, and returns them children first. Call it when you're
+// done with the map, if its states need cleaning up.
+pub fn VisitedMap.clear(edit self) -> List<Lapsed<K, S>> {
+  require not @is_in_pass()
+
+  var lapsed = List<Lapsed<K, S>>()
+  @tree.remove(@tree.root, edit lapsed)
+  lapsed
+}
+
 fn VisitedMap.current(self) -> edit OpenScope<K, S> { @open[@open.size - 1] }
 
 fn VisitedMap.visit(edit self, id: ScopeId<K, S>) {

@@ -226,3 +226,46 @@ test "the largest grace doesn't overflow" {
   var map = with_grace(Int.max_value(), 0)
   for _ in 0..3 { expect flat_pass(edit map, []) == "" }
 }
+
+test "an abandoned pass expires nothing, even in the scopes that it had finished" {
+  var map = Counts.new()
+  _ = nested_pass(edit map, "a", ["x"])
+  map.begin_pass()
+  count_each(edit map, ["a"])
+  map.enter("b")
+  map.abandon_pass()
+  expect not map.is_in_pass()
+
+  map.begin_pass()
+  map.skip("a")
+  expect finish(edit map) == "" and map.get([:key("a"), :key("x")]) == 1
+}
+
+test "an abandoned pass uses up no grace" {
+  var map = with_grace(1, 0)
+  for _ in 0..3 {
+    map.begin_pass()
+    map.abandon_pass()
+  }
+
+  expect flat_pass(edit map, []) == ""
+  expect flat_pass(edit map, []) == "/a/x=1 /a=1"
+}
+
+test "a state that an abandoned pass made is handed back later" {
+  var map = Counts.new()
+  map.begin_pass()
+  enter_and_count(edit map, "a")
+  map.abandon_pass()
+  expect flat_pass(edit map, []) == "/a=1"
+}
+
+test "the root's state never lapses, and clear hands back everything" {
+  var map = with_grace(9, 9)
+  map.begin_pass()
+  _ = map.state(() => 7)
+  expect finish(edit map) == ""
+  expect map.clear().map(entry => entry.state) == [1, 1, 7]
+  expect map.clear().is_empty() and map.get([]) is none
+  expect flat_pass(edit map, ["a"]) == "" and map.get([:key("a")]) == 1
+}
