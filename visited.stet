@@ -184,6 +184,47 @@ pub fn VisitedMap.abandon_pass(edit self) {
   @incomplete.clear()
 }
 
+// Runs `body` as one pass, and returns what lapsed. If `body` fails, the pass is abandoned.
+pub fn VisitedMap.run_pass<K: Key + Copy + Owned, S: Owned, E>(
+  edit self,
+  body: fn(edit VisitedMap<K, S>) fails E,
+) -> List<Lapsed<K, S>> fails E {
+  require not @is_in_pass()
+
+  @begin_pass()
+  body(edit self) catch failure {
+    if @is_in_pass() { @abandon_pass() }
+    fail failure
+  }
+
+  @end_pass()
+}
+
+// Enters the scope that has this key, runs `body` there and leaves. If `body` fails, the scope
+// keeps its contents, so a caller that catches the failure loses nothing that `body` hadn't
+// reached.
+pub fn VisitedMap.scope<K: Key + Copy + Owned, S: Owned, R: Owned, E>(
+  edit self,
+  take key: K,
+  body: fn(edit VisitedMap<K, S>) -> R fails E,
+) -> R fails DuplicateKey<K> | E {
+  require @is_in_pass()
+
+  @enter(key)
+  @run_and_leave(body)
+}
+
+// Like `scope`, for the next scope by order of appearance.
+pub fn VisitedMap.next_scope<K: Key + Copy + Owned, S: Owned, R: Owned, E>(
+  edit self,
+  body: fn(edit VisitedMap<K, S>) -> R fails E,
+) -> R fails E {
+  require @is_in_pass()
+
+  @enter_next()
+  @run_and_leave(body)
+}
+
 // Removes every entry, whatever its grace, and returns them children first. Call it when you're
 // done with the map, if its states need cleaning up.
 pub fn VisitedMap.clear(edit self) -> List<Lapsed<K, S>> {
@@ -201,6 +242,29 @@ fn VisitedMap.visit(edit self, id: ScopeId<K, S>) {
   visits.last_pass = @pass
   visits.missed = 0
   @open.push(OpenScope { id })
+}
+
+fn VisitedMap.run_and_leave<K: Key + Copy + Owned, S: Owned, R: Owned, E>(
+  edit self,
+  body: fn(edit VisitedMap<K, S>) -> R fails E,
+) -> R fails E {
+  depth = @open.size
+  answer = body(edit self) catch failure {
+    // The body may have failed inside scopes that it entered by hand.
+    while @open.size >= depth {
+      @keep_contents()
+      @leave()
+    }
+
+    fail failure
+  }
+
+  if @open.size != depth {
+    panic("a scope's body has to leave just the scopes that it entered")
+  }
+
+  @leave()
+  answer
 }
 
 fn VisitedMap.close_current(edit self) {

@@ -1,3 +1,6 @@
+import sim
+import tasks
+
 type Counts = VisitedMap<Text, Int>
 
 // Enters a scope, and counts the visit in its state.
@@ -268,4 +271,97 @@ test "the root's state never lapses, and clear hands back everything" {
   expect map.clear().map(entry => entry.state) == [1, 1, 7]
   expect map.clear().is_empty() and map.get([]) is none
   expect flat_pass(edit map, ["a"]) == "" and map.get([:key("a")]) == 1
+}
+
+test "run_pass, scope and next_scope do the entering and leaving" {
+  var map = Counts.new()
+  _ = flat_pass(edit map, ["old"])
+  lapsed = map.run_pass((edit root) => {
+    path = root.scope("a", (edit outer) => outer.next_scope((edit inner) => inner.path()))
+    expect path == [:key("a"), :nth(0)] and root.path().is_empty()
+  })
+
+  expect lapsed == [Lapsed { path: [:key("old")], state: 1 }] and not map.is_in_pass()
+}
+
+test "a failure that reaches run_pass abandons the pass" {
+  var map = Counts.new()
+  _ = flat_pass(edit map, ["a", "b"])
+  expect map.run_pass((edit root) => count_each(edit root, ["a", "a"])) fails DuplicateKey { .. }
+  expect not map.is_in_pass() and map.get([:key("b")]) == 1
+}
+
+test "a scope whose body fails is left, and keeps what the body hadn't reached" {
+  var map = with_grace(0, 0)
+  lapsed = map.run_pass((edit root) => {
+    expect root.scope("a", (edit outer) => {
+      outer.enter("by hand")
+      fail NoRoom {}
+    }) fails NoRoom {}
+
+    expect root.path().is_empty()
+  })
+
+  expect lapsed.is_empty() and map.get([:key("a"), :key("x")]) == 1
+}
+
+test "the body of a repeated key isn't run" {
+  var map = Counts.new(), runs = 0
+  map.begin_pass()
+  map.scope("a", _ => { runs += 1 })
+  expect map.scope("a", _ => { runs += 1 }) fails DuplicateKey { path: [:key("a")] }
+  expect runs == 1 and map.path().is_empty()
+}
+
+// Returns true if the calls panic, in a map that's between passes.
+fn panics(calls: pure fn(edit Counts)) -> Bool {
+  tasks.isolated(() => {
+    var map = Counts.new()
+    calls(edit map)
+  }) catch tasks.StopReport(_) {
+    return true
+  }
+
+  false
+}
+
+test "calls that are out of order panic, and don't expire anything by a guess" {
+  sim.allow_panics(7)
+  expect not panics((edit map) => {
+    map.begin_pass()
+    map.enter_next()
+    map.leave()
+  })
+
+  expect panics((edit map) => map.enter_next())
+  expect panics((edit map) => {
+    map.begin_pass()
+    map.begin_pass()
+  })
+
+  expect panics((edit map) => {
+    map.begin_pass()
+    map.leave()
+  })
+
+  expect panics((edit map) => {
+    map.begin_pass()
+    map.enter_next()
+    _ = map.end_pass()
+  })
+
+  expect panics((edit map) => {
+    map.begin_pass()
+    _ = map.clear()
+  })
+
+  expect panics((edit map) => {
+    map.begin_pass()
+    map.set_grace(-1)
+  })
+
+  expect panics((edit map) => {
+    map.begin_pass()
+    map.next_scope((edit a) => a.enter_next())
+  })
 }
