@@ -1,0 +1,55 @@
+// Times passes over a large interface: 1,000 panels of 100 rows each.
+
+import random
+import visited { VisitedMap }
+
+const panel_count = 1000
+const row_count = 100
+const frame_count = 100
+
+type Counts = VisitedMap<Int, Int>
+
+fn visit(edit map: Counts, key: Int) {
+  map.enter(key)
+  map.state(() => 0) += 1
+}
+
+fn draw_panels(edit map: Counts, rows: [Int]) {
+  for panel in 0..panel_count {
+    visit(edit map, panel)
+    for row in rows {
+      visit(edit map, row)
+      map.leave()
+    }
+
+    map.leave()
+  }
+}
+
+fn rows_from(first: Int) -> List<Int> { List.filled_by(row_count, row => first + row) }
+
+// Fills a map, and then times `draw`, which is given each frame's number.
+fn time_frames<E>(name: Str, draw: fn(edit Counts, Int) fails E) {
+  var map = Counts.new(), lapsed = 0
+  _ = map.run_pass((edit root) => draw_panels(edit root, rows_from(0)))
+  start = Clock.monotonic()
+  for frame in 1..=frame_count {
+    lapsed += map.run_pass((edit root) => draw(edit root, frame)).size
+  }
+
+  Console.print("{name}: {(Clock.monotonic() - start) / frame_count} a pass, {lapsed} lapsed")
+}
+
+fn main() {
+  time_frames("unchanged", (edit map, _) => draw_panels(edit map, rows_from(0)))
+
+  var rng = random.new(1), rows = rows_from(0)
+  time_frames("shuffled", (edit map, _) => {
+    rng.shuffle(edit rows)
+    draw_panels(edit map, rows)
+  })
+
+  time_frames("scrolled by a row", (edit map, frame) => draw_panels(edit map, rows_from(frame)))
+  time_frames("replaced", (edit map, frame) => draw_panels(edit map, rows_from(frame * row_count)))
+  time_frames("skipped", (edit map, _) => for panel in 0..panel_count { map.skip(panel) })
+}
