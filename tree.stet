@@ -68,7 +68,16 @@ pub fn Tree.child(self, id: ScopeId<K, S>, step: Step<K>) -> ScopeId<K, S>? {
   try @scopes.at(id).children.get(step)
 }
 
-pub fn Tree.child_or_insert(edit self, parent: ScopeId<K, S>, step: Step<K>) -> ScopeId<K, S> {
+// The child at position `guess` is tried first. Most passes repeat the one before, so that usually
+// saves hashing the key.
+pub fn Tree.child_or_insert(
+  edit self,
+  parent: ScopeId<K, S>,
+  step: Step<K>,
+  guess: Size,
+) -> ScopeId<K, S> {
+  children = @scopes.at(parent).children
+  if guess < children.size and children.key_at(guess) == step { return children.value_at(guess) }
   if @child(parent, step) is some(child) { return child }
   child = @scopes.add(Scope { link: Link { parent, step } })
   @scopes.at(parent).children[step] = child

@@ -1,7 +1,7 @@
 // Adds the scopes on a path, and gives the last of them a state.
 fn Tree.put(edit self, path: [Step<K>], take state: S) {
   var id = @root
-  for step in path { id = @child_or_insert(id, step) }
+  for step in path { id = @child_or_insert(id, step, guess: 0) }
   @scopes.at(id).state = state
 }
 
@@ -45,4 +45,9 @@ test "removing the root leaves an empty tree" {
   tree.remove(tree.root, edit lapsed)
   expect lapsed.map(entry => entry.state) == [3, 2, 1, 0]
   expect tree.scopes.size() == 1 and tree.state(tree.root) is none
+}
+
+test "a wrong guess at a child's position doesn't change which child is found" {
+  var tree = sample()
+  expect tree.state(tree.child_or_insert(tree.root, :key("b"), guess: each(0..4))) == 3
 }

@@ -72,7 +72,7 @@ pub fn VisitedMap.begin_pass(edit self) {
 pub fn VisitedMap.enter(edit self, take key: K) fails DuplicateKey<K> {
   require @is_in_pass()
 
-  child = @tree.child_or_insert(@current().id, :key(key))
+  child = @child_of_current(:key(key))
   if @tree.visits(child).last_pass == @pass { fail DuplicateKey { path: @tree.path(child) } }
   @current().children_entered += 1
   @visit(child)
@@ -83,7 +83,7 @@ pub fn VisitedMap.enter(edit self, take key: K) fails DuplicateKey<K> {
 pub fn VisitedMap.enter_next(edit self) {
   require @is_in_pass()
 
-  child = @tree.child_or_insert(@current().id, :nth(@current().next_nth))
+  child = @child_of_current(:nth(@current().next_nth))
   @current().next_nth += 1
   @current().children_entered += 1
   @visit(child)
@@ -236,6 +236,10 @@ pub fn VisitedMap.clear(edit self) -> List<Lapsed<K, S>> {
 }
 
 fn VisitedMap.current(self) -> edit OpenScope<K, S> { @open[@open.size - 1] }
+
+fn VisitedMap.child_of_current(edit self, step: Step<K>) -> ScopeId<K, S> {
+  @tree.child_or_insert(@current().id, step, guess: @current().children_entered)
+}
 
 fn VisitedMap.visit(edit self, id: ScopeId<K, S>) {
   edit visits = @tree.visits(id)
