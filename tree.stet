@@ -1,6 +1,8 @@
 // The tree of scopes and the states in them. It knows nothing about passes, and only stores a
 // record for each scope on their behalf.
 
+part proofs/tree
+
 import idmap { Id, IdMap }
 
 // How a scope is told from its siblings: by its key, or by how many siblings without a key were
@@ -24,6 +26,9 @@ pub type Scope<K: Key + Copy + Owned, S: Owned> {
   children: Map<Step<K>, Id<Scope<K, S>>> = Map(),
   visits: Visits = Visits {},
   state: S? = none,
+
+  // The code finds this by following the links.
+  path: ProofOnly<List<Step<K>>>,
 }
 
 type Link<K: Key + Copy + Owned, S: Owned> { parent: Id<Scope<K, S>>, step: Step<K> }
@@ -35,10 +40,28 @@ pub type Tree<K: Key + Copy + Owned, S: Owned> {
   scopes: IdMap<Scope<K, S>>,
   pub readonly root: ScopeId<K, S>,
 }
+  claim @scopes.get(@root) is some(scope) and scope.link is none and scope.path.size == 0
+  // Every other scope is listed by its parent, and its path is one step longer.
+  claim every id: ScopeId<K, S> {
+    if id != @root and @scopes.get(id) is some(scope) {
+      scope.link is some(link)
+        and @scopes.get(link.parent) is some(parent)
+        and parent.children.get(link.step) == id
+        and scope.path == parent.path + [link.step]
+    }
+  }
+  // Every child that's listed exists, and links back.
+  claim every id: ScopeId<K, S> {
+    every step: Step<K> {
+      if @scopes.get(id) is some(scope) and scope.children.get(step) is some(child) {
+        @scopes.get(child)?.link == Link { parent: id, step }
+      }
+    }
+  }
 
 pub fn Tree.new() -> Tree<K, S> {
   var scopes = IdMap.new<Scope<K, S>>()
-  root = scopes.add(Scope { link: none })
+  root = scopes.add(Scope { link: none, path: proof_only([]) })
   Tree { scopes, root }
 }
 
@@ -61,6 +84,9 @@ pub fn Tree.child_count(self, id: ScopeId<K, S>) -> Size { @scopes.at(id).childr
 
 // Removing a child moves the last one into its position.
 pub fn Tree.child_at(self, id: ScopeId<K, S>, position: Int) -> ScopeId<K, S> {
+  claim @has(result) and @parent_of(result) == id
+  claim @path_of(result) == @path_of(id) + [@scopes.at(id).children.key_at(position)]
+
   @scopes.at(id).children.value_at(position)
 }
 
@@ -76,23 +102,48 @@ pub fn Tree.child_or_insert(
   step: Step<K>,
   guess: Size,
 ) -> ScopeId<K, S> {
+  claim (old self).has(parent) and @has(result) and result != @root
+  claim @path_of(result) == (old self).path_of(parent) + [step]
+  claim @root == old @root
+  claim every id: ScopeId<K, S> {
+    if (old self).has(id) {
+      @has_same_scope(old self, id)
+    } else if @has(id) {
+      id == result and @visits(id) == Visits {} and @state(id) is none
+    }
+  }
+
   children = @scopes.at(parent).children
   if guess < children.size and children.key_at(guess) == step { return children.value_at(guess) }
   if @child(parent, step) is some(child) { return child }
-  child = @scopes.add(Scope { link: Link { parent, step } })
+  child =
+    @scopes.add(Scope { link: Link { parent, step }, path: proof_only(@path_of(parent) + [step]) })
   @scopes.at(parent).children[step] = child
   child
 }
 
 pub fn Tree.find(self, path: [Step<K>]) -> ScopeId<K, S>? {
+  claim result == @locate(path)
+
   var id = @root
-  for step in path { id = try @child(id, step) }
+  for done, step in path {
+    invariant @locate(path[..done]) == id
+
+    id = try @child(id, step)
+  }
+
   id
 }
 
 pub fn Tree.path(self, id: ScopeId<K, S>) -> List<Step<K>> {
+  require @scopes.has(id)
+
+  claim result == @path_of(id)
+
   var steps = List<Step<K>>(), at = id
   while @scopes.at(at).link is some(link) {
+    invariant @has(at) and @path_of(id) == @path_of(at) + steps.reversed()
+
     steps.push(link.step)
     at = link.parent
   }
@@ -104,15 +155,46 @@ pub fn Tree.path(self, id: ScopeId<K, S>) -> List<Step<K>> {
 // Removes a scope and everything inside it, and adds their states to `lapsed`, children first. The
 // root only loses its state and its contents.
 pub fn Tree.remove(edit self, top: ScopeId<K, S>, edit lapsed: List<Lapsed<K, S>>) {
+  require @scopes.has(top)
+
+  spec top_path = (old self).path_of(top)
+
+  claim @root == old @root and @has_only_lost_scopes(old self)
+  claim every id: ScopeId<K, S> {
+    if (old self).has(id) and not top_path.is_prefix_of((old self).path_of(id)) {
+      @has_same_scope(old self, id)
+    }
+  }
+
+  claim every path: List<Step<K>> {
+    if top_path.is_prefix_of(path) { @state_at(path) is none }
+  }
+
+  claim every start: Tree<K, S> {
+    if (old self).accounts_for(start, old lapsed) { @accounts_for(start, lapsed) }
+  }
+
   var id = top
   loop {
+    invariant @root == old @root and @has_only_lost_scopes(old self)
+    invariant @has(top) and @has(id) and top_path.is_prefix_of(@path_of(id))
+    invariant every other: ScopeId<K, S> {
+      if (old self).has(other) and not top_path.is_prefix_of((old self).path_of(other)) {
+        @has_same_scope(old self, other)
+      }
+    }
+
+    invariant every start: Tree<K, S> {
+      if (old self).accounts_for(start, old lapsed) { @accounts_for(start, lapsed) }
+    }
+
     count = @child_count(id)
     if count > 0 {
       id = @child_at(id, count - 1)
       continue
     }
 
-    if @scopes.at(id).state.take() is some(state) { lapsed.push(Lapsed { path: @path(id), state }) }
+    @hand_back(id, edit lapsed)
     if id == @root { return }
     parent = @remove_leaf(id)
     if id == top { return }
@@ -120,10 +202,118 @@ pub fn Tree.remove(edit self, top: ScopeId<K, S>, edit lapsed: List<Lapsed<K, S>
   }
 }
 
+fn Tree.hand_back(edit self, leaf: ScopeId<K, S>, edit lapsed: List<Lapsed<K, S>>) {
+  proved require @has(leaf) and @child_count(leaf) == 0
+
+  claim @root == old @root and @has_only_lost_scopes(old self)
+  claim @has(leaf) and @child_count(leaf) == 0 and @state(leaf) is none
+  claim every id: ScopeId<K, S> {
+    if id != leaf and (old self).has(id) { @has_same_scope(old self, id) }
+  }
+
+  claim every path: List<Step<K>> {
+    if @path_of(leaf).is_prefix_of(path) { @state_at(path) is none }
+  }
+
+  claim every start: Tree<K, S> {
+    if (old self).accounts_for(start, old lapsed) { @accounts_for(start, lapsed) }
+  }
+
+  proof leaf_has_no_contents(self, leaf)
+  if @scopes.at(leaf).state.take() is some(state) {
+    lapsed.push(Lapsed { path: @path(leaf), state })
+  }
+
+  prove every path: List<Step<K>> { @locate(path) == (old self).locate(path) }
+  prove every path: List<Step<K>> {
+    if path == @path_of(leaf) {
+      @state_at(path) is none
+    } else {
+      identical(@state_at(path), (old self).state_at(path))
+    }
+  }
+}
+
 // Returns the leaf's parent.
 fn Tree.remove_leaf(edit self, leaf: ScopeId<K, S>) -> ScopeId<K, S> {
+  proved require @has(leaf) and @child_count(leaf) == 0 and @state(leaf) is none
+
+  claim @root == old @root and @has_only_lost_scopes(old self) and @has_same_states(old self)
+  claim every id: ScopeId<K, S> {
+    if id != leaf and (old self).has(id) { @has_same_scope(old self, id) }
+  }
+
+  claim @has(result) and (old self).path_of(leaf).size == @path_of(result).size + 1
+  claim @path_of(result).is_prefix_of((old self).path_of(leaf))
+
   scope = @scopes.remove(leaf) else panic("the leaf is in the tree")
   link = scope.link else panic("the root is never removed")
   @scopes.at(link.parent).children.swap_remove(link.step)
   link.parent
+}
+
+// The claims are written in terms of these definitions, which are never compiled.
+
+pub spec fn Tree.has(self, id: ScopeId<K, S>) -> Bool { @scopes.has(id) }
+
+pub spec fn Tree.parent_of(self, id: ScopeId<K, S>) -> ScopeId<K, S>? {
+  (try (try @scopes.get(id)).link).parent
+}
+
+pub spec fn Tree.path_of(self, id: ScopeId<K, S>) -> [Step<K>] {
+  if @scopes.get(id) is some(scope) { scope.path } else { [] }
+}
+
+// The one scope that has this path, if there is one.
+pub spec fn Tree.locate(self, path: [Step<K>]) -> ScopeId<K, S>? {
+  claim every id: ScopeId<K, S> { (result == id) == (@has(id) and @path_of(id) == path) }
+
+  step = path.last() else return @root
+  parent = try @locate(path[..path.size - 1])
+  try (try @scopes.get(parent)).children.get(step)
+}
+
+pub spec fn Tree.state_at(self, path: [Step<K>]) -> S? {
+  (try @scopes.get(try @locate(path))).state
+}
+
+pub spec fn Tree.has_same_states(self, before: Tree<K, S>) -> Bool {
+  every path: List<Step<K>> { identical(@state_at(path), before.state_at(path)) }
+}
+
+// The scope is in both trees, and at most its children differ.
+pub spec fn Tree.has_same_scope(self, before: Tree<K, S>, id: ScopeId<K, S>) -> Bool {
+  @scopes.get(id) is some(now)
+    and before.scopes.get(id) is some(then)
+    and now.path == then.path
+    and now.visits == then.visits
+    and identical(now.state, then.state)
+}
+
+pub spec fn Tree.has_only_lost_scopes(self, before: Tree<K, S>) -> Bool {
+  every id: ScopeId<K, S> {
+    if @scopes.get(id) is some(now) {
+      before.scopes.get(id) is some(then) and now.path == then.path and now.visits == then.visits
+    }
+  }
+}
+
+// Whether this tree is `start` less exactly the entries in `lapsed`. In order, the parts say that:
+// - each one was in `start`, with that path and state
+// - no state is left at its path or below it
+// - every other path has the state that it had
+// - none comes twice, or before an entry that was inside it
+pub spec fn Tree.accounts_for(self, start: Tree<K, S>, lapsed: [Lapsed<K, S>]) -> Bool {
+  (every entry in lapsed { identical(start.state_at(entry.path), some(entry.state)) })
+    and (every entry in lapsed {
+      every path: List<Step<K>> {
+        if entry.path.is_prefix_of(path) { @state_at(path) is none }
+      }
+    })
+    and (every path: List<Step<K>> {
+      identical(@state_at(path), start.state_at(path)) or any entry in lapsed { entry.path == path }
+    })
+    and every later in 0..lapsed.size {
+      every earlier in 0..later { not lapsed[earlier].path.is_prefix_of(lapsed[later].path) }
+    }
 }

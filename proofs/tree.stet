@@ -1,0 +1,32 @@
+// Lemmas for the claims in tree.stet.
+
+part of tree
+
+proof fn leaf_has_no_contents<K: Key + Copy + Owned, S: Owned>(
+  tree: Tree<K, S>,
+  leaf: ScopeId<K, S>,
+) {
+  require tree.has(leaf) and tree.child_count(leaf) == 0
+
+  claim every path: List<Step<K>> {
+    if tree.path_of(leaf).is_prefix_of(path) and path.size > tree.path_of(leaf).size {
+      tree.locate(path) is none
+    }
+  } by {
+    if tree.path_of(leaf).is_prefix_of(path) and path.size > tree.path_of(leaf).size {
+      prefix_is_located(tree, path, tree.path_of(leaf).size + 1)
+    }
+  }
+}
+
+proof fn prefix_is_located<K: Key + Copy + Owned, S: Owned>(
+  tree: Tree<K, S>,
+  path: [Step<K>],
+  size: Int,
+) {
+  require 0 <= size <= path.size
+
+  claim if tree.locate(path) is not none { tree.locate(path[..size]) is not none }
+
+  if size < path.size { prefix_is_located(tree, path[..path.size - 1], size) }
+}
