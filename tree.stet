@@ -16,10 +16,16 @@ pub data Lapsed<K, S> { path: List<Step<K>>, state: S }
 pub data Visits {
   last_pass: Int = 0,
 
+  // Whether that pass asked to keep the children that it didn't enter.
+  keeps_contents: Bool = false,
+
   // How many passes have missed the scope since its last visit, and how many may.
   missed: Int = 0,
   grace: Int = 0,
 }
+
+// Notes a visit by this pass. Only the grace carries over from earlier ones.
+pub fn Visits.record(edit self, pass: Int) { self = Visits { last_pass: pass, grace: @grace } }
 
 pub type Scope<K: Key + Copy + Owned, S: Owned> {
   link: Link<K, S>?,  // Only the root has none.
@@ -80,17 +86,20 @@ pub fn Tree.state_or_insert<K: Key + Copy + Owned, S: Owned, E>(
 
 pub fn Tree.visits(self, id: ScopeId<K, S>) -> edit Visits { @scopes.at(id).visits }
 
-pub fn Tree.child_count(self, id: ScopeId<K, S>) -> Size { @scopes.at(id).children.size }
+pub fn Tree.children(self, id: ScopeId<K, S>) -> read Map<Step<K>, ScopeId<K, S>> {
+  @scopes.at(id).children
+}
 
-// Removing a child moves the last one into its position.
-pub fn Tree.child_at(self, id: ScopeId<K, S>, position: Int) -> ScopeId<K, S> {
+fn Tree.child_count(self, id: ScopeId<K, S>) -> Size { @scopes.at(id).children.size }
+
+fn Tree.child_at(self, id: ScopeId<K, S>, position: Int) -> ScopeId<K, S> {
   claim @has(result) and @parent_of(result) == id
   claim @path_of(result) == @path_of(id) + [@scopes.at(id).children.key_at(position)]
 
   @scopes.at(id).children.value_at(position)
 }
 
-pub fn Tree.child(self, id: ScopeId<K, S>, step: Step<K>) -> ScopeId<K, S>? {
+fn Tree.child(self, id: ScopeId<K, S>, step: Step<K>) -> ScopeId<K, S>? {
   try @scopes.at(id).children.get(step)
 }
 

@@ -3,7 +3,7 @@
 
 pub module
 
-import ./tree { ScopeId, Tree }
+import ./tree { ScopeId, Tree, Visits }
 
 // One part of a path: `:key(k)`, or `:nth(n)` for a scope that was entered by order of appearance.
 pub type Step<K> = tree.Step<K>
@@ -33,7 +33,6 @@ type OpenScope<K: Key + Copy + Owned, S: Owned> {
   id: ScopeId<K, S>,
   children_entered: Size = 0,
   next_nth: Size = 0,
-  keeps_contents: Bool = false,
 }
 
 // Keeps states of type S in nested scopes, whose keys have type K.
@@ -46,9 +45,9 @@ pub type VisitedMap<K: Key + Copy + Owned, S: Owned> {
   // The root comes first, and the current scope last. It's empty between passes.
   open: List<OpenScope<K, S>> = [],
 
-  // The scopes that this pass left without entering or keeping all their children. Ending the pass
-  // looks only at these, so it costs nothing for a scope that's unchanged or skipped.
-  incomplete: List<ScopeId<K, S>> = [],
+  // The scopes that this pass has missed, which are noted as it leaves their parents. Ending the
+  // pass looks only at these, so it costs nothing for a scope that's unchanged or skipped.
+  missed: List<ScopeId<K, S>> = [],
 }
 
 pub fn VisitedMap.new() -> VisitedMap<K, S> { VisitedMap { tree: Tree.new() } }
@@ -64,7 +63,8 @@ pub fn VisitedMap.begin_pass(edit self) {
   require not @is_in_pass()
 
   @pass += 1
-  @visit(@tree.root)
+  @tree.visits(@tree.root).record(@pass)
+  @open.push(OpenScope { id: @tree.root })
 }
 
 // Enters the scope that has this key inside the current one. If the pass has already used the key
@@ -72,10 +72,8 @@ pub fn VisitedMap.begin_pass(edit self) {
 pub fn VisitedMap.enter(edit self, take key: K) fails DuplicateKey<K> {
   require @is_in_pass()
 
-  child = @child_of_current(:key(key))
-  if @tree.visits(child).last_pass == @pass { fail DuplicateKey { path: @tree.path(child) } }
-  @current().children_entered += 1
-  @visit(child)
+  step: Step<K> = :key(key)
+  if not @enter_step(step) { fail DuplicateKey { path: @path() + [step] } }
 }
 
 // Enters the next scope by order of appearance. Keyed siblings aren't counted, so they can come and
@@ -83,10 +81,9 @@ pub fn VisitedMap.enter(edit self, take key: K) fails DuplicateKey<K> {
 pub fn VisitedMap.enter_next(edit self) {
   require @is_in_pass()
 
-  child = @child_of_current(:nth(@current().next_nth))
+  nth = @current().next_nth
   @current().next_nth += 1
-  @current().children_entered += 1
-  @visit(child)
+  if not @enter_step(:nth(nth)) { panic("a scope gives out each number once") }
 }
 
 // Returns to the scope around the current one.
@@ -113,7 +110,7 @@ pub fn VisitedMap.state<K: Key + Copy + Owned, S: Owned, E>(
 pub fn VisitedMap.keep_contents(edit self) {
   require @is_in_pass()
 
-  @current().keeps_contents = true
+  @tree.visits(@current().id).keeps_contents = true
 }
 
 // Visits the scope that has this key without going into it, and keeps everything inside it.
@@ -157,21 +154,11 @@ pub fn VisitedMap.end_pass(edit self) -> List<Lapsed<K, S>> {
 
   @close_current()
   var lapsed = List<Lapsed<K, S>>()
-  for parent in @incomplete {
-    // Going backward, a removal only moves a child that has been looked at already.
-    for position in reverse 0..@tree.child_count(parent) {
-      child = @tree.child_at(parent, position)
-      edit visits = @tree.visits(child)
-      if visits.last_pass == @pass { continue }
-      if visits.missed < visits.grace {
-        visits.missed += 1
-      } else {
-        @tree.remove(child, edit lapsed)
-      }
-    }
+  for id in replace(edit @missed, []) {
+    edit visits = @tree.visits(id)
+    if visits.missed < visits.grace { visits.missed += 1 } else { @tree.remove(id, edit lapsed) }
   }
 
-  @incomplete.clear()
   lapsed
 }
 
@@ -181,7 +168,7 @@ pub fn VisitedMap.abandon_pass(edit self) {
   require @is_in_pass()
 
   @open.clear()
-  @incomplete.clear()
+  @missed.clear()
 }
 
 // Runs `body` as one pass, and returns what lapsed. If `body` fails, the pass is abandoned.
@@ -237,15 +224,15 @@ pub fn VisitedMap.clear(edit self) -> List<Lapsed<K, S>> {
 
 fn VisitedMap.current(self) -> edit OpenScope<K, S> { @open[@open.size - 1] }
 
-fn VisitedMap.child_of_current(edit self, step: Step<K>) -> ScopeId<K, S> {
-  @tree.child_or_insert(@current().id, step, guess: @current().children_entered)
-}
-
-fn VisitedMap.visit(edit self, id: ScopeId<K, S>) {
-  edit visits = @tree.visits(id)
-  visits.last_pass = @pass
-  visits.missed = 0
-  @open.push(OpenScope { id })
+// Returns false, and enters nothing, if this pass has been there already.
+fn VisitedMap.enter_step(edit self, step: Step<K>) -> Bool {
+  child = @tree.child_or_insert(@current().id, step, guess: @current().children_entered)
+  edit visits = @tree.visits(child)
+  if visits.last_pass == @pass { return false }
+  visits.record(@pass)
+  @current().children_entered += 1
+  @open.push(OpenScope { id: child })
+  true
 }
 
 fn VisitedMap.run_and_leave<K: Key + Copy + Owned, S: Owned, R: Owned, E>(
@@ -273,6 +260,9 @@ fn VisitedMap.run_and_leave<K: Key + Copy + Owned, S: Owned, R: Owned, E>(
 
 fn VisitedMap.close_current(edit self) {
   scope = @open.pop() else panic("a pass is open")
-  if scope.keeps_contents { return }
-  if scope.children_entered < @tree.child_count(scope.id) { @incomplete.push(scope.id) }
+  children = @tree.children(scope.id)
+  if @tree.visits(scope.id).keeps_contents or scope.children_entered == children.size { return }
+  for _, child in children {
+    if @tree.visits(child).last_pass != @pass { @missed.push(child) }
+  }
 }
