@@ -24,8 +24,8 @@ pub data Visits {
   grace: Int = 0,
 }
 
-// Notes a visit by this pass. Only the grace carries over from earlier ones.
-pub fn Visits.record(edit self, pass: Int) { self = Visits { last_pass: pass, grace: @grace } }
+// What's remembered once this pass has visited the scope. Only the grace carries over.
+pub fn Visits.renewed(self, pass: Int) -> Visits { Visits { last_pass: pass, grace: @grace } }
 
 pub type Scope<K: Key + Copy + Owned, S: Owned> {
   link: Link<K, S>?,  // Only the root has none.
@@ -84,7 +84,22 @@ pub fn Tree.state_or_insert<K: Key + Copy + Owned, S: Owned, E>(
   scope.state else panic("the state was just stored")
 }
 
-pub fn Tree.visits(self, id: ScopeId<K, S>) -> edit Visits { @scopes.at(id).visits }
+pub fn Tree.visits(self, id: ScopeId<K, S>) -> Visits {
+  claim @visits_of(id) == result
+
+  @scopes.at(id).visits
+}
+
+pub fn Tree.set_visits(edit self, id: ScopeId<K, S>, visits: Visits) {
+  claim @has_same_shape(old self) and @has_same_states(old self)
+  claim @visits_of(id) == visits
+  claim every other: ScopeId<K, S> {
+    other == id or @visits_of(other) == (old self).visits_of(other)
+  }
+
+  @scopes.at(id).visits = visits
+  proof same_shape(self, old self)
+}
 
 pub fn Tree.children(self, id: ScopeId<K, S>) -> read Map<Step<K>, ScopeId<K, S>> {
   @scopes.at(id).children
@@ -111,14 +126,22 @@ pub fn Tree.child_or_insert(
   step: Step<K>,
   guess: Size,
 ) -> ScopeId<K, S> {
-  claim (old self).has(parent) and @has(result) and result != @root
-  claim @path_of(result) == (old self).path_of(parent) + [step]
-  claim @root == old @root
+  spec before = old self
+
+  claim @root == before.root and result != @root and @has_same_states(before)
+  claim @parent_of(result) == parent and @child_of(parent, step) == result
+  claim @path_of(result) == before.path_of(parent) + [step]
+  claim if before.has(result) { identical(self, before) } else { @visits_of(result) == Visits {} }
   claim every id: ScopeId<K, S> {
-    if (old self).has(id) {
-      @has_same_scope(old self, id)
-    } else if @has(id) {
-      id == result and @visits(id) == Visits {} and @state(id) is none
+    id == result
+      or (@visits_of(id) == before.visits_of(id)
+        and @parent_of(id) == before.parent_of(id)
+        and @path_of(id) == before.path_of(id))
+  }
+
+  claim every id: ScopeId<K, S> {
+    every other: Step<K> {
+      if before.child_of(id, other) is some(child) { @child_of(id, other) == child }
     }
   }
 
@@ -269,6 +292,12 @@ pub spec fn Tree.parent_of(self, id: ScopeId<K, S>) -> ScopeId<K, S>? {
   (try (try @scopes.get(id)).link).parent
 }
 
+pub spec fn Tree.child_of(self, id: ScopeId<K, S>, step: Step<K>) -> ScopeId<K, S>? {
+  try (try @scopes.get(id)).children.get(step)
+}
+
+pub spec fn Tree.visits_of(self, id: ScopeId<K, S>) -> Visits? { (try @scopes.get(id)).visits }
+
 pub spec fn Tree.path_of(self, id: ScopeId<K, S>) -> [Step<K>] {
   if @scopes.get(id) is some(scope) { scope.path } else { [] }
 }
@@ -290,10 +319,22 @@ pub spec fn Tree.has_same_states(self, before: Tree<K, S>) -> Bool {
   every path: List<Step<K>> { identical(@state_at(path), before.state_at(path)) }
 }
 
+pub spec fn Tree.has_same_shape(self, before: Tree<K, S>) -> Bool {
+  @root == before.root
+    and (every id: ScopeId<K, S> { @has(id) == before.has(id) })
+    and (every id: ScopeId<K, S> { @parent_of(id) == before.parent_of(id) })
+    and (every id: ScopeId<K, S> { @path_of(id) == before.path_of(id) })
+    and (every id: ScopeId<K, S> {
+      every step: Step<K> { @child_of(id, step) == before.child_of(id, step) }
+    })
+    and every path: List<Step<K>> { @locate(path) == before.locate(path) }
+}
+
 // The scope is in both trees, and at most its children differ.
 pub spec fn Tree.has_same_scope(self, before: Tree<K, S>, id: ScopeId<K, S>) -> Bool {
   @scopes.get(id) is some(now)
     and before.scopes.get(id) is some(then)
+    and now.link == then.link
     and now.path == then.path
     and now.visits == then.visits
     and identical(now.state, then.state)
@@ -302,7 +343,10 @@ pub spec fn Tree.has_same_scope(self, before: Tree<K, S>, id: ScopeId<K, S>) -> 
 pub spec fn Tree.has_only_lost_scopes(self, before: Tree<K, S>) -> Bool {
   every id: ScopeId<K, S> {
     if @scopes.get(id) is some(now) {
-      before.scopes.get(id) is some(then) and now.path == then.path and now.visits == then.visits
+      before.scopes.get(id) is some(then)
+        and now.link == then.link
+        and now.path == then.path
+        and now.visits == then.visits
     }
   }
 }

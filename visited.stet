@@ -3,6 +3,8 @@
 
 pub module
 
+part proofs/visited
+
 import ./tree { ScopeId, Tree, Visits }
 
 // One part of a path: `:key(k)`, or `:nth(n)` for a scope that was entered by order of appearance.
@@ -33,6 +35,7 @@ type OpenScope<K: Key + Copy + Owned, S: Owned> {
   id: ScopeId<K, S>,
   children_entered: Size = 0,
   next_nth: Size = 0,
+  entered: ProofOnly<List<Step<K>>> = proof_only([]),
 }
 
 // Keeps states of type S in nested scopes, whose keys have type K.
@@ -49,8 +52,17 @@ pub type VisitedMap<K: Key + Copy + Owned, S: Owned> {
   // pass looks only at these, so it costs nothing for a scope that's unchanged or skipped.
   missed: List<ScopeId<K, S>> = [],
 }
+  claim visits_are_sound(@tree, @pass)
+  claim open_scopes_are_sound(@tree, @pass, @open)
+  claim every scope in @open { count_is_sound(@tree, @pass, scope) }
+  claim missed_scopes_are_sound(@tree, @pass, @open, @missed)
 
-pub fn VisitedMap.new() -> VisitedMap<K, S> { VisitedMap { tree: Tree.new() } }
+pub fn VisitedMap.new() -> VisitedMap<K, S> {
+  claim not result.is_in_pass()
+  claim every path: List<Step<K>> { result.state_at(path) is none }
+
+  VisitedMap { tree: Tree.new() }
+}
 
 pub fn VisitedMap.is_in_pass(self) -> Bool { not @open.is_empty() }
 
@@ -63,7 +75,7 @@ pub fn VisitedMap.begin_pass(edit self) {
   require not @is_in_pass()
 
   @pass += 1
-  @tree.visits(@tree.root).record(@pass)
+  @tree.set_visits(@tree.root, @tree.visits(@tree.root).renewed(@pass))
   @open.push(OpenScope { id: @tree.root })
 }
 
@@ -90,7 +102,8 @@ pub fn VisitedMap.enter_next(edit self) {
 pub fn VisitedMap.leave(edit self) {
   require @open.size > 1, "every leave needs an enter"
 
-  @close_current()
+  scope = @open.pop() else panic("a pass is open")
+  note_missed(@tree, @pass, scope, edit @missed)
 }
 
 // Returns the current scope's state, to read or edit in place. If it has none, `make` provides it.
@@ -110,7 +123,8 @@ pub fn VisitedMap.state<K: Key + Copy + Owned, S: Owned, E>(
 pub fn VisitedMap.keep_contents(edit self) {
   require @is_in_pass()
 
-  @tree.visits(@current().id).keeps_contents = true
+  id = @current().id
+  @tree.set_visits(id, Visits { ..@tree.visits(id), keeps_contents: true })
 }
 
 // Visits the scope that has this key without going into it, and keeps everything inside it.
@@ -138,7 +152,8 @@ pub fn VisitedMap.skip_next(edit self) {
 pub fn VisitedMap.set_grace(edit self, passes: Int) {
   require @is_in_pass(), passes >= 0
 
-  @tree.visits(@current().id).grace = passes
+  id = @current().id
+  @tree.set_visits(id, Visits { ..@tree.visits(id), grace: passes })
 }
 
 // Returns the current scope's path, which `get` accepts later.
@@ -152,11 +167,16 @@ pub fn VisitedMap.path(self) -> List<Step<K>> {
 pub fn VisitedMap.end_pass(edit self) -> List<Lapsed<K, S>> {
   require @open.size == 1, "a pass has to have begun, and to have left every scope that it entered"
 
-  @close_current()
+  scope = @open.pop() else panic("a pass is open")
+  note_missed(@tree, @pass, scope, edit @missed)
   var lapsed = List<Lapsed<K, S>>()
   for id in replace(edit @missed, []) {
-    edit visits = @tree.visits(id)
-    if visits.missed < visits.grace { visits.missed += 1 } else { @tree.remove(id, edit lapsed) }
+    visits = @tree.visits(id)
+    if visits.missed < visits.grace {
+      @tree.set_visits(id, Visits { ..visits, missed: visits.missed + 1 })
+    } else {
+      @tree.remove(id, edit lapsed)
+    }
   }
 
   lapsed
@@ -226,11 +246,14 @@ fn VisitedMap.current(self) -> edit OpenScope<K, S> { @open[@open.size - 1] }
 
 // Returns false, and enters nothing, if this pass has been there already.
 fn VisitedMap.enter_step(edit self, step: Step<K>) -> Bool {
+  proved require @is_in_pass()
+
   child = @tree.child_or_insert(@current().id, step, guess: @current().children_entered)
-  edit visits = @tree.visits(child)
+  visits = @tree.visits(child)
   if visits.last_pass == @pass { return false }
-  visits.record(@pass)
+  @tree.set_visits(child, visits.renewed(@pass))
   @current().children_entered += 1
+  @current().entered = proof_only(@current().entered + [step])
   @open.push(OpenScope { id: child })
   true
 }
@@ -258,11 +281,42 @@ fn VisitedMap.run_and_leave<K: Key + Copy + Owned, S: Owned, R: Owned, E>(
   answer
 }
 
-fn VisitedMap.close_current(edit self) {
-  scope = @open.pop() else panic("a pass is open")
-  children = @tree.children(scope.id)
-  if @tree.visits(scope.id).keeps_contents or scope.children_entered == children.size { return }
+// Notes the children that the pass has missed in a scope that it's leaving.
+fn note_missed<K: Key + Copy + Owned, S: Owned>(
+  scopes: Tree<K, S>,
+  pass: Int,
+  scope: OpenScope<K, S>,
+  edit missed: List<ScopeId<K, S>>,
+) {
+  proved require scopes.has(scope.id) and count_is_sound(scopes, pass, scope)
+  proved require missed.all_distinct(id => id)
+    and every id in missed { scopes.parent_of(id) != scope.id }
+
+  claim missed.all_distinct(id => id)
+  claim every id: ScopeId<K, S> {
+    missed.has(id)
+      == ((old missed).has(id)
+        or (scopes.parent_of(id) == scope.id
+          and not is_visited(scopes, pass, id)
+          and not scopes.visits(scope.id).keeps_contents))
+  }
+
+  children = scopes.children(scope.id)
+  proof pigeonhole(scope.entered, step => step, children.keys())
+  if scopes.visits(scope.id).keeps_contents or scope.children_entered == children.size { return }
   for _, child in children {
-    if @tree.visits(child).last_pass != @pass { @missed.push(child) }
+    invariant missed.all_distinct(id => id)
+    invariant every id: ScopeId<K, S> {
+      missed.has(id)
+        == ((old missed).has(id)
+          or (scopes.parent_of(id) == scope.id
+            and not is_visited(scopes, pass, id)
+            and scopes.path_of(id).last() is some(last)
+            and not _rest.has(last)))
+    }
+
+    if scopes.visits(child).last_pass != pass { missed.push(child) }
   }
 }
+
+pub spec fn VisitedMap.state_at(self, path: [Step<K>]) -> S? { @tree.state_at(path) }

@@ -30,3 +30,11 @@ proof fn prefix_is_located<K: Key + Copy + Owned, S: Owned>(
 
   if size < path.size { prefix_is_located(tree, path[..path.size - 1], size) }
 }
+
+proof fn same_shape<K: Key + Copy + Owned, S: Owned>(after: Tree<K, S>, before: Tree<K, S>) {
+  require every id: ScopeId<K, S> {
+    after.has(id) == before.has(id) and after.path_of(id) == before.path_of(id)
+  }
+
+  claim every path: List<Step<K>> { after.locate(path) == before.locate(path) }
+}
