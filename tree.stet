@@ -73,15 +73,16 @@ pub fn Tree.new() -> Tree<K, S> {
 
 pub fn Tree.state(self, id: ScopeId<K, S>) -> edit S? { try @scopes.at(id).state }
 
-// Returns a scope's state, after storing what `make` returns if it had none.
-pub fn Tree.state_or_insert<K: Key + Copy + Owned, S: Owned, E>(
-  edit self,
-  id: ScopeId<K, S>,
-  make: fn() -> S fails E,
-) -> edit S fails E {
-  edit scope = @scopes.at(id)
-  if scope.state is none { scope.state = make() }
-  scope.state else panic("the state was just stored")
+pub fn Tree.set_state(edit self, id: ScopeId<K, S>, take state: S) {
+  claim @has_same_shape(old self)
+  claim every other: ScopeId<K, S> { @visits_of(other) == (old self).visits_of(other) }
+  claim identical(@state_at(@path_of(id)), some(old state))
+  claim every path: List<Step<K>> {
+    path == @path_of(id) or identical(@state_at(path), (old self).state_at(path))
+  }
+
+  @scopes.at(id).state = state
+  proof same_shape(self, old self)
 }
 
 pub fn Tree.visits(self, id: ScopeId<K, S>) -> Visits {

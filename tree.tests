@@ -2,7 +2,7 @@
 fn Tree.put(edit self, path: [Step<K>], take state: S) {
   var id = @root
   for step in path { id = @child_or_insert(id, step, guess: 0) }
-  @scopes.at(id).state = state
+  @set_state(id, state)
 }
 
 fn sample() -> Tree<Text, Int> {
@@ -20,12 +20,6 @@ test "a scope is found by its whole path" {
   expect tree.state(id) == 2 and tree.path(id) == path
   expect tree.state(try tree.find([:key("b")])) == 3
   expect tree.find([:key("a"), :key("b")]) is none
-}
-
-test "a scope's state is only made once" {
-  var tree = Tree<Text, Int>.new()
-  tree.state_or_insert(tree.root, () => 1) += 10
-  expect tree.state_or_insert(tree.root, () => 2) == 11
 }
 
 test "removing a scope hands back the states inside it, children first, and frees its scopes" {

@@ -74,6 +74,10 @@ pub fn VisitedMap.get(self, path: [Step<K>]) -> edit S? { @tree.state(try @tree.
 pub fn VisitedMap.begin_pass(edit self) {
   require not @is_in_pass()
 
+  claim @has_same_states(old self) and @current_path().size == 0
+  claim every path: List<Step<K>> { @was_visited(path) == (path.size == 0) }
+  claim @has_only_visited(old self, [])
+
   @pass += 1
   @tree.set_visits(@tree.root, @tree.visits(@tree.root).renewed(@pass))
   @open.push(OpenScope { id: @tree.root })
@@ -84,6 +88,16 @@ pub fn VisitedMap.begin_pass(edit self) {
 pub fn VisitedMap.enter(edit self, take key: K) fails DuplicateKey<K> {
   require @is_in_pass()
 
+  spec inner = (old self).current_path() + [:key(old key)]
+
+  claim fails == (old self).was_visited(inner)
+  claim @has_same_states(old self) and @pass == old @pass
+  claim if succeeds {
+    @current_path() == inner and @has_only_visited(old self, inner)
+  } else {
+    identical(self, old self)
+  }
+
   step: Step<K> = :key(key)
   if not @enter_step(step) { fail DuplicateKey { path: @path() + [step] } }
 }
@@ -93,6 +107,12 @@ pub fn VisitedMap.enter(edit self, take key: K) fails DuplicateKey<K> {
 pub fn VisitedMap.enter_next(edit self) {
   require @is_in_pass()
 
+  spec inner = (old self).current_path() + [:nth((old self).current().next_nth)]
+
+  claim not (old self).was_visited(inner)
+  claim @has_same_states(old self) and @pass == old @pass
+  claim @current_path() == inner and @has_only_visited(old self, inner)
+
   nth = @current().next_nth
   @current().next_nth += 1
   if not @enter_step(:nth(nth)) { panic("a scope gives out each number once") }
@@ -101,6 +121,11 @@ pub fn VisitedMap.enter_next(edit self) {
 // Returns to the scope around the current one.
 pub fn VisitedMap.leave(edit self) {
   require @open.size > 1, "every leave needs an enter"
+
+  spec inner = (old self).current_path()
+
+  claim identical(@tree, old @tree) and @pass == old @pass
+  claim @current_path() == inner[..inner.size - 1]
 
   scope = @open.pop() else panic("a pass is open")
   note_missed(@tree, @pass, scope, edit @missed)
@@ -114,7 +139,9 @@ pub fn VisitedMap.state<K: Key + Copy + Owned, S: Owned, E>(
 ) -> edit S fails E {
   require @is_in_pass()
 
-  @tree.state_or_insert(@current().id, make)
+  id = @current().id
+  if @tree.state(id) is none { @tree.set_state(id, make()) }
+  @tree.state(id) else panic("the state was just stored")
 }
 
 // Has this pass keep the current scope's children that it doesn't enter, with everything inside
@@ -122,6 +149,10 @@ pub fn VisitedMap.state<K: Key + Copy + Owned, S: Owned, E>(
 // are on screen.
 pub fn VisitedMap.keep_contents(edit self) {
   require @is_in_pass()
+
+  claim @has_same_states(old self) and @pass == old @pass and identical(@open, old @open)
+  claim (old self).visits_at(@current_path()) is some(visits)
+    and @has_only_set(old self, @current_path(), Visits { ..visits, keeps_contents: true })
 
   id = @current().id
   @tree.set_visits(id, Visits { ..@tree.visits(id), keeps_contents: true })
@@ -152,6 +183,10 @@ pub fn VisitedMap.skip_next(edit self) {
 pub fn VisitedMap.set_grace(edit self, passes: Int) {
   require @is_in_pass(), passes >= 0
 
+  claim @has_same_states(old self) and @pass == old @pass and identical(@open, old @open)
+  claim (old self).visits_at(@current_path()) is some(visits)
+    and @has_only_set(old self, @current_path(), Visits { ..visits, grace: passes })
+
   id = @current().id
   @tree.set_visits(id, Visits { ..@tree.visits(id), grace: passes })
 }
@@ -159,6 +194,8 @@ pub fn VisitedMap.set_grace(edit self, passes: Int) {
 // Returns the current scope's path, which `get` accepts later.
 pub fn VisitedMap.path(self) -> List<Step<K>> {
   require @is_in_pass()
+
+  claim result == @current_path()
 
   @tree.path(@current().id)
 }
@@ -186,6 +223,8 @@ pub fn VisitedMap.end_pass(edit self) -> List<Lapsed<K, S>> {
 // stays done, so those that it made will be handed back like any others.
 pub fn VisitedMap.abandon_pass(edit self) {
   require @is_in_pass()
+
+  claim identical(@tree, old @tree) and not @is_in_pass()
 
   @open.clear()
   @missed.clear()
@@ -237,6 +276,9 @@ pub fn VisitedMap.next_scope<K: Key + Copy + Owned, S: Owned, R: Owned, E>(
 pub fn VisitedMap.clear(edit self) -> List<Lapsed<K, S>> {
   require not @is_in_pass()
 
+  claim @tree.accounts_for(old @tree, result)
+  claim every path: List<Step<K>> { @state_at(path) is none }
+
   var lapsed = List<Lapsed<K, S>>()
   @tree.remove(@tree.root, edit lapsed)
   lapsed
@@ -247,6 +289,16 @@ fn VisitedMap.current(self) -> edit OpenScope<K, S> { @open[@open.size - 1] }
 // Returns false, and enters nothing, if this pass has been there already.
 fn VisitedMap.enter_step(edit self, step: Step<K>) -> Bool {
   proved require @is_in_pass()
+
+  spec inner = (old self).current_path() + [step]
+
+  claim result != (old self).was_visited(inner)
+  claim @has_same_states(old self) and @pass == old @pass
+  claim if result {
+    @current_path() == inner and @has_only_visited(old self, inner)
+  } else {
+    identical(self, old self)
+  }
 
   child = @tree.child_or_insert(@current().id, step, guess: @current().children_entered)
   visits = @tree.visits(child)
@@ -320,3 +372,36 @@ fn note_missed<K: Key + Copy + Owned, S: Owned>(
 }
 
 pub spec fn VisitedMap.state_at(self, path: [Step<K>]) -> S? { @tree.state_at(path) }
+
+pub spec fn VisitedMap.has_same_states(self, before: VisitedMap<K, S>) -> Bool {
+  @tree.has_same_states(before.tree)
+}
+
+pub spec fn VisitedMap.current_path(self) -> [Step<K>] {
+  if @open.last() is some(scope) { @tree.path_of(scope.id) } else { [] }
+}
+
+spec fn VisitedMap.visits_at(self, path: [Step<K>]) -> Visits? {
+  @tree.visits_of(try @tree.locate(path))
+}
+
+pub spec fn VisitedMap.was_visited(self, path: [Step<K>]) -> Bool {
+  @visits_at(path)?.last_pass == @pass
+}
+
+spec fn VisitedMap.has_only_set(
+  self,
+  before: VisitedMap<K, S>,
+  changed: [Step<K>],
+  visits: Visits,
+) -> Bool {
+  @visits_at(changed) == visits and every path: List<Step<K>> {
+    path == changed or @visits_at(path) == before.visits_at(path)
+  }
+}
+
+// The scope is now visited, with no misses and the grace that it had. No other scope has changed.
+spec fn VisitedMap.has_only_visited(self, before: VisitedMap<K, S>, path: [Step<K>]) -> Bool {
+  grace = before.visits_at(path)?.grace else 0
+  @has_only_set(before, path, Visits { last_pass: @pass, keeps_contents: false, missed: 0, grace })
+}

@@ -91,6 +91,13 @@ test "get can edit a state, and doesn't keep it alive" {
   expect finish(edit map) == "/a=40"
 }
 
+test "a scope's state is only made once" {
+  var map = Counts.new()
+  map.begin_pass()
+  map.state(() => 1) += 10
+  expect map.state(() => 2) == 11
+}
+
 data NoRoom {}
 
 test "if a state can't be made, the scope stays open and has none" {
