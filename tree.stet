@@ -199,8 +199,16 @@ pub fn Tree.remove(edit self, top: ScopeId<K, S>, edit lapsed: List<Lapsed<K, S>
     }
   }
 
+  claim every id: ScopeId<K, S> {
+    if @has(id) and top != @root { not top_path.is_prefix_of(@path_of(id)) }
+  }
+
   claim every path: List<Step<K>> {
-    if top_path.is_prefix_of(path) { @state_at(path) is none }
+    if top_path.is_prefix_of(path) {
+      @state_at(path) is none
+    } else {
+      identical(@state_at(path), (old self).state_at(path))
+    }
   }
 
   claim every start: Tree<K, S> {
@@ -217,6 +225,10 @@ pub fn Tree.remove(edit self, top: ScopeId<K, S>, edit lapsed: List<Lapsed<K, S>
       }
     }
 
+    invariant every path: List<Step<K>> {
+      top_path.is_prefix_of(path) or identical(@state_at(path), (old self).state_at(path))
+    }
+
     invariant every start: Tree<K, S> {
       if (old self).accounts_for(start, old lapsed) { @accounts_for(start, lapsed) }
     }
@@ -229,8 +241,13 @@ pub fn Tree.remove(edit self, top: ScopeId<K, S>, edit lapsed: List<Lapsed<K, S>
 
     @hand_back(id, edit lapsed)
     if id == @root { return }
+    prove @path_of(top) == top_path
     parent = @remove_leaf(id)
-    if id == top { return }
+    if id == top {
+      proof nothing_below(self, top_path)
+      return
+    }
+
     id = parent
   }
 }
@@ -245,7 +262,11 @@ fn Tree.hand_back(edit self, leaf: ScopeId<K, S>, edit lapsed: List<Lapsed<K, S>
   }
 
   claim every path: List<Step<K>> {
-    if @path_of(leaf).is_prefix_of(path) { @state_at(path) is none }
+    if @path_of(leaf).is_prefix_of(path) {
+      @state_at(path) is none
+    } else {
+      identical(@state_at(path), (old self).state_at(path))
+    }
   }
 
   claim every start: Tree<K, S> {
@@ -276,6 +297,7 @@ fn Tree.remove_leaf(edit self, leaf: ScopeId<K, S>) -> ScopeId<K, S> {
     if id != leaf and (old self).has(id) { @has_same_scope(old self, id) }
   }
 
+  claim @locate((old self).path_of(leaf)) is none
   claim @has(result) and (old self).path_of(leaf).size == @path_of(result).size + 1
   claim @path_of(result).is_prefix_of((old self).path_of(leaf))
 

@@ -204,16 +204,39 @@ pub fn VisitedMap.path(self) -> List<Step<K>> {
 pub fn VisitedMap.end_pass(edit self) -> List<Lapsed<K, S>> {
   require @open.size == 1, "a pass has to have begun, and to have left every scope that it entered"
 
+  spec before = old self
+
+  claim @tree.accounts_for(before.tree, result) and not @is_in_pass()
+  claim every path: List<Step<K>> {
+    if before.is_lapsing(path) {
+      @state_at(path) is none
+    } else {
+      identical(@state_at(path), before.state_at(path))
+    }
+  }
+
+  // Each scope that was missed and stays has used up one pass of its grace.
+  claim every path: List<Step<K>> {
+    if before.visits_at(path) is some(visits) and not before.is_lapsing(path) {
+      @visits_at(path) == Visits { ..visits, missed: visits.missed + Int(before.is_missed(path)) }
+    } else {
+      @visits_at(path) is none
+    }
+  }
+
   scope = @open.pop() else panic("a pass is open")
   note_missed(@tree, @pass, scope, edit @missed)
-  var lapsed = List<Lapsed<K, S>>()
-  for id in replace(edit @missed, []) {
-    visits = @tree.visits(id)
-    if visits.missed < visits.grace {
-      @tree.set_visits(id, Visits { ..visits, missed: visits.missed + 1 })
-    } else {
-      @tree.remove(id, edit lapsed)
-    }
+  spec missed = @missed
+  prove every id: ScopeId<K, S> {
+    missed.has(id) == (before.tree.has(id) and before.is_missed(before.tree.path_of(id)))
+  } by {
+    missed_by_path(before, id)
+  }
+
+  lapsed = expire(edit @tree, @missed)
+  @missed.clear()
+  prove every path: List<Step<K>> {
+    before.is_lapsing(path) == is_doomed(before.tree, missed, path)
   }
 
   lapsed
@@ -371,6 +394,43 @@ fn note_missed<K: Key + Copy + Owned, S: Owned>(
   }
 }
 
+// Uses up one pass of each missed scope's grace, or removes the scope if it has none left.
+fn expire<K: Key + Copy + Owned, S: Owned>(
+  edit scopes: Tree<K, S>,
+  missed: [ScopeId<K, S>],
+) -> List<Lapsed<K, S>> {
+  proved require missed.all_distinct(id => id) and not missed.has(scopes.root)
+
+  claim scopes.accounts_for(old scopes, result)
+  claim has_expired(scopes, old scopes, missed)
+
+  var lapsed = List<Lapsed<K, S>>()
+  for done, id in missed {
+    invariant scopes.accounts_for(old scopes, lapsed)
+    invariant has_expired(scopes, old scopes, missed[..done])
+
+    spec previous = scopes
+    visits = scopes.visits(id)
+    prove (old scopes).visits_of(id) == visits and scopes.path_of(id) == (old scopes).path_of(id)
+    if visits.missed < visits.grace {
+      scopes.set_visits(id, Visits { ..visits, missed: visits.missed + 1 })
+      prove every path: List<Step<K>> {
+        is_doomed(old scopes, missed[..done + 1], path)
+          == is_doomed(old scopes, missed[..done], path)
+      }
+    } else {
+      scopes.remove(id, edit lapsed)
+      prove every path: List<Step<K>> {
+        is_doomed(old scopes, missed[..done + 1], path)
+          == (is_doomed(old scopes, missed[..done], path)
+            or previous.path_of(id).is_prefix_of(path))
+      }
+    }
+  }
+
+  lapsed
+}
+
 pub spec fn VisitedMap.state_at(self, path: [Step<K>]) -> S? { @tree.state_at(path) }
 
 pub spec fn VisitedMap.has_same_states(self, before: VisitedMap<K, S>) -> Bool {
@@ -404,4 +464,28 @@ spec fn VisitedMap.has_only_set(
 spec fn VisitedMap.has_only_visited(self, before: VisitedMap<K, S>, path: [Step<K>]) -> Bool {
   grace = before.visits_at(path)?.grace else 0
   @has_only_set(before, path, Visits { last_pass: @pass, keeps_contents: false, missed: 0, grace })
+}
+
+// The pass went into this scope's parent and didn't keep its contents, but hasn't visited the
+// scope.
+spec fn VisitedMap.is_missed(self, path: [Step<K>]) -> Bool {
+  path.size > 0
+    and @visits_at(path) is not none
+    and not @was_visited(path)
+    and @was_visited(path[..path.size - 1])
+    and not @is_kept(path[..path.size - 1])
+}
+
+pub spec fn VisitedMap.is_kept(self, path: [Step<K>]) -> Bool {
+  @was_visited(path) and @visits_at(path)?.keeps_contents == true
+}
+
+// This scope, or one around it, is missed and has no grace left.
+spec fn VisitedMap.is_lapsing(self, path: [Step<K>]) -> Bool {
+  any outer: List<Step<K>> {
+    outer.is_prefix_of(path)
+      and @is_missed(outer)
+      and @visits_at(outer) is some(visits)
+      and visits.missed >= visits.grace
+  }
 }

@@ -38,3 +38,21 @@ proof fn same_shape<K: Key + Copy + Owned, S: Owned>(after: Tree<K, S>, before: 
 
   claim every path: List<Step<K>> { after.locate(path) == before.locate(path) }
 }
+
+pub proof fn nothing_below<K: Key + Copy + Owned, S: Owned>(tree: Tree<K, S>, outer: [Step<K>]) {
+  require tree.locate(outer) is none
+
+  claim every path: List<Step<K>> {
+    if outer.is_prefix_of(path) { tree.locate(path) is none }
+  } by {
+    if outer.is_prefix_of(path) { prefix_is_located(tree, path, outer.size) }
+  }
+
+  claim every id: ScopeId<K, S> {
+    if tree.has(id) { not outer.is_prefix_of(tree.path_of(id)) }
+  } by {
+    if outer.is_prefix_of(tree.path_of(id)) {
+      prefix_is_located(tree, tree.path_of(id), outer.size)
+    }
+  }
+}

@@ -85,3 +85,50 @@ spec fn missed_scopes_are_sound<K: Key + Copy + Owned, S: Owned>(
       }
     }
 }
+
+// The path is at or below one of these scopes that has no grace left.
+spec fn is_doomed<K: Key + Copy + Owned, S: Owned>(
+  scopes: Tree<K, S>,
+  missed: [ScopeId<K, S>],
+  path: [Step<K>],
+) -> Bool {
+  any id in missed {
+    scopes.visits_of(id) is some(visits)
+      and visits.missed >= visits.grace
+      and scopes.path_of(id).is_prefix_of(path)
+  }
+}
+
+// What `expire` has done once it has dealt with these scopes.
+spec fn has_expired<K: Key + Copy + Owned, S: Owned>(
+  scopes: Tree<K, S>,
+  before: Tree<K, S>,
+  missed: [ScopeId<K, S>],
+) -> Bool {
+  scopes.root == before.root
+    and (every id: ScopeId<K, S> {
+      scopes.has(id) == (before.has(id) and not is_doomed(before, missed, before.path_of(id)))
+    })
+    and (every id: ScopeId<K, S> {
+      if scopes.has(id) {
+        scopes.path_of(id) == before.path_of(id) and scopes.parent_of(id) == before.parent_of(id)
+      }
+    })
+    and (every id: ScopeId<K, S> {
+      if scopes.has(id) and before.visits_of(id) is some(visits) {
+        scopes.visits_of(id) == Visits { ..visits, missed: visits.missed + Int(missed.has(id)) }
+      }
+    })
+    and every path: List<Step<K>> {
+      if is_doomed(before, missed, path) {
+        scopes.state_at(path) is none
+      } else {
+        identical(scopes.state_at(path), before.state_at(path))
+      }
+    }
+}
+
+proof fn missed_by_path<K: Key + Copy + Owned, S: Owned>(map: VisitedMap<K, S>, id: ScopeId<K, S>) {
+  claim is_noted(map.tree, map.pass, [], id)
+    == (map.tree.has(id) and map.is_missed(map.tree.path_of(id)))
+}
