@@ -110,6 +110,7 @@ fn Tree.child_count(self, id: ScopeId<K, S>) -> Size { @scopes.at(id).children.s
 
 fn Tree.child_at(self, id: ScopeId<K, S>, position: Int) -> ScopeId<K, S> {
   claim @has(result) and @parent_of(result) == id
+  claim @child_of(id, @scopes.at(id).children.key_at(position)) == result
   claim @path_of(result) == @path_of(id) + [@scopes.at(id).children.key_at(position)]
 
   @scopes.at(id).children.value_at(position)
@@ -132,6 +133,11 @@ pub fn Tree.child_or_insert(
   claim @root == before.root and result != @root and @has_same_states(before)
   claim @parent_of(result) == parent and @child_of(parent, step) == result
   claim @path_of(result) == before.path_of(parent) + [step]
+  claim @locate(@path_of(result)) == result
+  claim every path: List<Step<K>> {
+    path == @path_of(result) or (@locate(path) == before.locate(path) and @locate(path) != result)
+  }
+
   claim if before.has(result) { identical(self, before) } else { @visits_of(result) == Visits {} }
   claim every id: ScopeId<K, S> {
     id == result
@@ -147,11 +153,13 @@ pub fn Tree.child_or_insert(
   }
 
   children = @scopes.at(parent).children
-  if guess < children.size and children.key_at(guess) == step { return children.value_at(guess) }
+  if guess < children.size and children.key_at(guess) == step { return @child_at(parent, guess) }
   if @child(parent, step) is some(child) { return child }
   child =
     @scopes.add(Scope { link: Link { parent, step }, path: proof_only(@path_of(parent) + [step]) })
   @scopes.at(parent).children[step] = child
+  prove child != @root and not before.has(child) and @has(child)
+  proof one_more_path(self, before, child)
   child
 }
 

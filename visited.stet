@@ -162,6 +162,11 @@ pub fn VisitedMap.keep_contents(edit self) {
 pub fn VisitedMap.skip(edit self, take key: K) fails DuplicateKey<K> {
   require @is_in_pass()
 
+  spec inner = (old self).current_path() + [:key(old key)]
+
+  claim fails == (old self).was_visited(inner)
+  claim if succeeds { @has_only_skipped(old self, inner) } else { identical(self, old self) }
+
   @enter(key)
   @keep_contents()
   @leave()
@@ -170,6 +175,10 @@ pub fn VisitedMap.skip(edit self, take key: K) fails DuplicateKey<K> {
 // Like `skip`, for the next scope by order of appearance.
 pub fn VisitedMap.skip_next(edit self) {
   require @is_in_pass()
+
+  spec inner = (old self).current_path() + [:nth((old self).current().next_nth)]
+
+  claim not (old self).was_visited(inner) and @has_only_skipped(old self, inner)
 
   @enter_next()
   @keep_contents()
@@ -224,6 +233,19 @@ pub fn VisitedMap.end_pass(edit self) -> List<Lapsed<K, S>> {
     }
   }
 
+  // Whatever those rules say, nothing is lost that the pass visited, or that's in a scope it
+  // skipped.
+  claim every path: List<Step<K>> {
+    if before.was_visited(path) { identical(@state_at(path), before.state_at(path)) }
+  }
+
+  claim every skipped: List<Step<K>> {
+    every path: List<Step<K>> {
+      if before.is_skipped_over(skipped, path) { identical(@state_at(path), before.state_at(path)) }
+    }
+  }
+
+  proof spares_visited_and_skipped(before)
   scope = @open.pop() else panic("a pass is open")
   note_missed(@tree, @pass, scope, edit @missed)
   spec missed = @missed
@@ -327,8 +349,10 @@ fn VisitedMap.enter_step(edit self, step: Step<K>) -> Bool {
   visits = @tree.visits(child)
   if visits.last_pass == @pass { return false }
   @tree.set_visits(child, visits.renewed(@pass))
+  proof counts_survive_a_visit(old @tree, @tree, @pass, @open, step, child)
   @current().children_entered += 1
   @current().entered = proof_only(@current().entered + [step])
+  prove count_is_sound(@tree, @pass, @open[@open.size - 1])
   @open.push(OpenScope { id: child })
   true
 }
@@ -441,7 +465,7 @@ pub spec fn VisitedMap.current_path(self) -> [Step<K>] {
   if @open.last() is some(scope) { @tree.path_of(scope.id) } else { [] }
 }
 
-spec fn VisitedMap.visits_at(self, path: [Step<K>]) -> Visits? {
+internal spec fn VisitedMap.visits_at(self, path: [Step<K>]) -> Visits? {
   @tree.visits_of(try @tree.locate(path))
 }
 
@@ -466,6 +490,20 @@ spec fn VisitedMap.has_only_visited(self, before: VisitedMap<K, S>, path: [Step<
   @has_only_set(before, path, Visits { last_pass: @pass, keeps_contents: false, missed: 0, grace })
 }
 
+// The same, for a scope that has been left again with its contents kept.
+spec fn VisitedMap.has_only_skipped(self, before: VisitedMap<K, S>, path: [Step<K>]) -> Bool {
+  grace = before.visits_at(path)?.grace else 0
+  @has_same_states(before)
+    and @pass == before.pass
+    and @current_path() == before.current_path()
+    and @has_only_set(before, path, Visits {
+      last_pass: @pass,
+      keeps_contents: true,
+      missed: 0,
+      grace,
+    })
+}
+
 // The pass went into this scope's parent and didn't keep its contents, but hasn't visited the
 // scope.
 spec fn VisitedMap.is_missed(self, path: [Step<K>]) -> Bool {
@@ -478,6 +516,15 @@ spec fn VisitedMap.is_missed(self, path: [Step<K>]) -> Bool {
 
 pub spec fn VisitedMap.is_kept(self, path: [Step<K>]) -> Bool {
   @was_visited(path) and @visits_at(path)?.keeps_contents == true
+}
+
+// The path is inside a scope whose contents the pass has kept, by way of a child that it hasn't
+// visited.
+pub spec fn VisitedMap.is_skipped_over(self, skipped: [Step<K>], path: [Step<K>]) -> Bool {
+  @is_kept(skipped)
+    and skipped.size < path.size
+    and skipped.is_prefix_of(path)
+    and not @was_visited(path[..skipped.size + 1])
 }
 
 // This scope, or one around it, is missed and has no grace left.

@@ -56,3 +56,19 @@ pub proof fn nothing_below<K: Key + Copy + Owned, S: Owned>(tree: Tree<K, S>, ou
     }
   }
 }
+
+proof fn one_more_path<K: Key + Copy + Owned, S: Owned>(
+  after: Tree<K, S>,
+  before: Tree<K, S>,
+  added: ScopeId<K, S>,
+) {
+  require after.has(added) and not before.has(added)
+  require every id: ScopeId<K, S> {
+    id == added or (after.has(id) == before.has(id) and after.path_of(id) == before.path_of(id))
+  }
+
+  claim after.locate(after.path_of(added)) == added and before.locate(after.path_of(added)) is none
+  claim every path: List<Step<K>> {
+    path == after.path_of(added) or after.locate(path) == before.locate(path)
+  }
+}

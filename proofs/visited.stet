@@ -132,3 +132,87 @@ proof fn missed_by_path<K: Key + Copy + Owned, S: Owned>(map: VisitedMap<K, S>, 
   claim is_noted(map.tree, map.pass, [], id)
     == (map.tree.has(id) and map.is_missed(map.tree.path_of(id)))
 }
+
+proof fn prefix_was_visited<K: Key + Copy + Owned, S: Owned>(
+  map: VisitedMap<K, S>,
+  path: [Step<K>],
+  size: Int,
+) {
+  require 0 <= size <= path.size
+
+  claim if map.was_visited(path) { map.was_visited(path[..size]) }
+
+  if size < path.size { prefix_was_visited(map, path[..path.size - 1], size) }
+}
+
+proof fn missed_is_off_the_way<K: Key + Copy + Owned, S: Owned>(
+  map: VisitedMap<K, S>,
+  outer: [Step<K>],
+  skipped: [Step<K>],
+  path: [Step<K>],
+) {
+  claim if map.is_skipped_over(skipped, path) and outer.is_prefix_of(path) {
+    not map.is_missed(outer)
+  }
+
+  if map.is_skipped_over(skipped, path) and outer.is_prefix_of(path) {
+    if outer.size <= skipped.size {
+      prefix_was_visited(map, skipped, outer.size)
+      prove skipped[..outer.size] == outer
+    } else if outer.size == skipped.size + 1 {
+      prove outer[..outer.size - 1] == skipped
+    } else {
+      prefix_was_visited(map, outer[..outer.size - 1], skipped.size + 1)
+      prove outer[..outer.size - 1][..skipped.size + 1] == path[..skipped.size + 1]
+    }
+  }
+}
+
+proof fn spares_visited_and_skipped<K: Key + Copy + Owned, S: Owned>(map: VisitedMap<K, S>) {
+  claim every path: List<Step<K>> {
+    if map.was_visited(path) { not map.is_lapsing(path) }
+  } by {
+    prove every outer: List<Step<K>> {
+      if outer.is_prefix_of(path) { map.was_visited(outer) }
+    } by {
+      prefix_was_visited(map, path, outer.size)
+    }
+  }
+
+  claim every skipped: List<Step<K>> {
+    every path: List<Step<K>> {
+      if map.is_skipped_over(skipped, path) { not map.is_lapsing(path) }
+    }
+  } by {
+    prove every outer: List<Step<K>> {
+      if outer.is_prefix_of(path) { not map.is_missed(outer) }
+    } by {
+      missed_is_off_the_way(map, outer, skipped, path)
+    }
+  }
+}
+
+proof fn counts_survive_a_visit<K: Key + Copy + Owned, S: Owned>(
+  before: Tree<K, S>,
+  after: Tree<K, S>,
+  pass: Int,
+  open: [OpenScope<K, S>],
+  step: Step<K>,
+  child: ScopeId<K, S>,
+) {
+  require open.size > 0 and every scope in open { count_is_sound(before, pass, scope) }
+  require after.child_of(open[open.size - 1].id, step) == child
+    and not is_visited(before, pass, child)
+  require every id: ScopeId<K, S> {
+    if is_visited(before, pass, id) { is_visited(after, pass, id) }
+  }
+
+  require every id: ScopeId<K, S> {
+    every other: Step<K> {
+      if before.child_of(id, other) is some(found) { after.child_of(id, other) == found }
+    }
+  }
+
+  claim every scope in open { count_is_sound(after, pass, scope) }
+  claim not open[open.size - 1].entered.has(step)
+}

@@ -1,0 +1,104 @@
+// Laws about several calls, and about `get` and `state`, which can't have claims of their own since
+// they return places. This file is only here for its proofs, and callers can't import it.
+
+import ./visited { Step, VisitedMap }
+
+type Counts = VisitedMap<Text, Int>
+type Route = List<Step<Text>>
+
+// The package's claims speak of `state_at`, and this is what ties that to the real lookup.
+pub proof fn get_finds_the_state(map: Counts, path: Route) {
+  claim map.get(path) == map.state_at(path)
+}
+
+// `state` returns the current scope's state, only makes one if there's none, and touches no other.
+pub fn ask_for_state(edit map: Counts, fresh: Int) -> Int {
+  require map.is_in_pass()
+
+  spec here = (old map).current_path()
+
+  claim result == ((old map).state_at(here) else fresh) and map.state_at(here) == result
+  claim every path: Route {
+    path == here or map.state_at(path) == (old map).state_at(path)
+  }
+
+  claim every path: Route { map.visits_at(path) == (old map).visits_at(path) }
+  claim every path: Route { map.was_visited(path) == (old map).was_visited(path) }
+
+  map.state(() => fresh)
+}
+
+pub type Call =
+  | enter(Text)
+  | enter_next
+  | skip(Text)
+  | skip_next
+  | leave
+  | state(Int)
+  | keep_contents
+  | set_grace(Size)
+
+// No call in a pass takes away a state, or forgets a visit.
+fn make_calls(edit map: Counts, calls: [Call]) {
+  claim loses_nothing(map, old map)
+
+  for call in calls {
+    invariant loses_nothing(map, old map)
+
+    match call {
+      :enter(key) => map.enter(key) catch _ { continue }
+      :enter_next => map.enter_next()
+      :skip(key) => map.skip(key) catch _ { continue }
+      :skip_next => map.skip_next()
+      :leave => map.leave()
+      :state(fresh) => _ = ask_for_state(edit map, fresh)
+      :keep_contents => map.keep_contents()
+      :set_grace(passes) => map.set_grace(passes)
+    }
+  }
+}
+
+spec fn loses_nothing(map: Counts, before: Counts) -> Bool {
+  (every path: Route {
+    if before.state_at(path) is some(state) { map.state_at(path) == state }
+  })
+    and every path: Route {
+      if before.was_visited(path) { map.was_visited(path) }
+    }
+}
+
+// An entry that a pass visits keeps its state, whatever the pass does before and after.
+pub fn visit_among_others(edit map: Counts, earlier: [Call], key: Text, later: [Call]) -> Route {
+  claim if succeeds and (old map).get(result) is some(state) { map.get(result) == state }
+
+  map.begin_pass()
+  make_calls(edit map, earlier)
+  map.enter(key)
+  path = map.path()
+  make_calls(edit map, later)
+  _ = map.end_pass()
+  path
+}
+
+// A key that has been used in a scope is refused there for the rest of the pass.
+pub fn is_refused_again(edit map: Counts, key: Text, between: [Call]) -> Bool {
+  claim result
+
+  outer = map.path()
+  map.enter(key) catch _ {}
+  make_calls(edit map, between)
+  if map.path() != outer { return true }  // The law is only about calls that lead back there.
+  map.enter(key) catch _ { return true }
+  false
+}
+
+// An abandoned pass expires nothing, whatever it did.
+pub fn abandon_after(edit map: Counts, calls: [Call]) {
+  claim every path: Route {
+    if (old map).get(path) is some(state) { map.get(path) == state }
+  }
+
+  map.begin_pass()
+  make_calls(edit map, calls)
+  map.abandon_pass()
+}
