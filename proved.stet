@@ -18,6 +18,7 @@ pub fn ask_for_state(edit map: Counts, fresh: Int) -> Int {
   spec here = (old map).current_path()
 
   claim result == ((old map).state_at(here) else fresh) and map.state_at(here) == result
+  claim map.current_path() == here
   claim every path: Route {
     path == here or map.state_at(path) == (old map).state_at(path)
   }

@@ -39,7 +39,7 @@ proof fn same_shape<K: Key + Copy + Owned, S: Owned>(after: Tree<K, S>, before: 
   claim every path: List<Step<K>> { after.locate(path) == before.locate(path) }
 }
 
-pub proof fn nothing_below<K: Key + Copy + Owned, S: Owned>(tree: Tree<K, S>, outer: [Step<K>]) {
+proof fn nothing_below<K: Key + Copy + Owned, S: Owned>(tree: Tree<K, S>, outer: [Step<K>]) {
   require tree.locate(outer) is none
 
   claim every path: List<Step<K>> {

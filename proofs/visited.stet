@@ -54,6 +54,7 @@ spec fn open_scopes_are_sound<K: Key + Copy + Owned, S: Owned>(
     and every depth in 1..open.size { scopes.parent_of(open[depth].id) == open[depth - 1].id }
 }
 
+// The pass missed this scope, and has left its parent.
 spec fn is_noted<K: Key + Copy + Owned, S: Owned>(
   scopes: Tree<K, S>,
   pass: Int,
@@ -128,11 +129,6 @@ spec fn has_expired<K: Key + Copy + Owned, S: Owned>(
     }
 }
 
-proof fn missed_by_path<K: Key + Copy + Owned, S: Owned>(map: VisitedMap<K, S>, id: ScopeId<K, S>) {
-  claim is_noted(map.tree, map.pass, [], id)
-    == (map.tree.has(id) and map.is_missed(map.tree.path_of(id)))
-}
-
 proof fn prefix_was_visited<K: Key + Copy + Owned, S: Owned>(
   map: VisitedMap<K, S>,
   path: [Step<K>],
@@ -145,6 +141,7 @@ proof fn prefix_was_visited<K: Key + Copy + Owned, S: Owned>(
   if size < path.size { prefix_was_visited(map, path[..path.size - 1], size) }
 }
 
+// No scope on the way to a skipped entry counts as missed.
 proof fn missed_is_off_the_way<K: Key + Copy + Owned, S: Owned>(
   map: VisitedMap<K, S>,
   outer: [Step<K>],
@@ -158,12 +155,8 @@ proof fn missed_is_off_the_way<K: Key + Copy + Owned, S: Owned>(
   if map.is_skipped_over(skipped, path) and outer.is_prefix_of(path) {
     if outer.size <= skipped.size {
       prefix_was_visited(map, skipped, outer.size)
-      prove skipped[..outer.size] == outer
-    } else if outer.size == skipped.size + 1 {
-      prove outer[..outer.size - 1] == skipped
-    } else {
+    } else if outer.size > skipped.size + 1 {
       prefix_was_visited(map, outer[..outer.size - 1], skipped.size + 1)
-      prove outer[..outer.size - 1][..skipped.size + 1] == path[..skipped.size + 1]
     }
   }
 }

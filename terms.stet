@@ -1,0 +1,90 @@
+// The terms that the claims in visited.stet are written in. They're never compiled.
+
+part of visited
+
+// What `get` returns.
+pub spec fn VisitedMap.state_at(self, path: [Step<K>]) -> S? { @tree.state_at(path) }
+
+pub spec fn VisitedMap.has_same_states(self, before: VisitedMap<K, S>) -> Bool {
+  @tree.has_same_states(before.tree)
+}
+
+// What `path` returns.
+pub spec fn VisitedMap.current_path(self) -> [Step<K>] {
+  if @open.last() is some(scope) { @tree.path_of(scope.id) } else { [] }
+}
+
+internal spec fn VisitedMap.visits_at(self, path: [Step<K>]) -> Visits? {
+  @tree.visits_of(try @tree.locate(path))
+}
+
+// The latest pass has entered or skipped this scope.
+pub spec fn VisitedMap.was_visited(self, path: [Step<K>]) -> Bool {
+  @visits_at(path)?.last_pass == @pass
+}
+
+// One scope's record is now `visits`, and every other scope's is as it was.
+spec fn VisitedMap.has_only_set(
+  self,
+  before: VisitedMap<K, S>,
+  changed: [Step<K>],
+  visits: Visits,
+) -> Bool {
+  @visits_at(changed) == visits and every path: List<Step<K>> {
+    path == changed or @visits_at(path) == before.visits_at(path)
+  }
+}
+
+// The scope is now visited, with no misses and the grace that it had. No other scope has changed.
+spec fn VisitedMap.has_only_visited(self, before: VisitedMap<K, S>, path: [Step<K>]) -> Bool {
+  grace = before.visits_at(path)?.grace else 0
+  @has_only_set(before, path, Visits { last_pass: @pass, keeps_contents: false, missed: 0, grace })
+}
+
+// The same, for a scope that has been left again with its contents kept.
+spec fn VisitedMap.has_only_skipped(self, before: VisitedMap<K, S>, path: [Step<K>]) -> Bool {
+  grace = before.visits_at(path)?.grace else 0
+  @has_same_states(before)
+    and @pass == before.pass
+    and @current_path() == before.current_path()
+    and @has_only_set(before, path, Visits {
+      last_pass: @pass,
+      keeps_contents: true,
+      missed: 0,
+      grace,
+    })
+}
+
+// The pass went into this scope's parent and didn't keep its contents, but hasn't visited the
+// scope.
+spec fn VisitedMap.is_missed(self, path: [Step<K>]) -> Bool {
+  path.size > 0
+    and @visits_at(path) is not none
+    and not @was_visited(path)
+    and @was_visited(path[..path.size - 1])
+    and not @is_kept(path[..path.size - 1])
+}
+
+// The latest pass has asked to keep this scope's contents.
+pub spec fn VisitedMap.is_kept(self, path: [Step<K>]) -> Bool {
+  @was_visited(path) and @visits_at(path)?.keeps_contents == true
+}
+
+// The path is inside a scope whose contents the pass has kept, by way of a child that it hasn't
+// visited.
+pub spec fn VisitedMap.is_skipped_over(self, skipped: [Step<K>], path: [Step<K>]) -> Bool {
+  @is_kept(skipped)
+    and skipped.size < path.size
+    and skipped.is_prefix_of(path)
+    and not @was_visited(path[..skipped.size + 1])
+}
+
+// This scope, or one around it, is missed and has no grace left.
+spec fn VisitedMap.is_lapsing(self, path: [Step<K>]) -> Bool {
+  any outer: List<Step<K>> {
+    outer.is_prefix_of(path)
+      and @is_missed(outer)
+      and @visits_at(outer) is some(visits)
+      and visits.missed >= visits.grace
+  }
+}
