@@ -184,6 +184,7 @@ pub fn Tree.path(self, id: ScopeId<K, S>) -> List<Step<K>> {
   var steps = List<Step<K>>(), at = id
   while @scopes.at(at).link is some(link) {
     invariant @has(at) and @path_of(id) == @path_of(at) + steps.reversed()
+    decreases @path_of(at).size
 
     steps.push(link.step)
     at = link.parent
@@ -241,9 +242,12 @@ pub fn Tree.remove(edit self, top: ScopeId<K, S>, edit lapsed: List<Lapsed<K, S>
       if (old self).accounts_for(start, old lapsed) { @accounts_for(start, lapsed) }
     }
 
+    decreases (@scopes.size(), @count_deeper(@path_of(id).size))
+
     count = @child_count(id)
     if count > 0 {
       id = @child_at(id, count - 1)
+      proof fewer_are_deeper(self, id)
       continue
     }
 
@@ -264,6 +268,7 @@ fn Tree.hand_back(edit self, leaf: ScopeId<K, S>, edit lapsed: List<Lapsed<K, S>
   proved require @has(leaf) and @child_count(leaf) == 0
 
   claim @root == old @root and @has_only_lost_scopes(old self)
+  claim @scopes.size() == old @scopes.size()
   claim @has(leaf) and @child_count(leaf) == 0 and @state(leaf) is none
   claim every id: ScopeId<K, S> {
     if id != leaf and (old self).has(id) { @has_same_scope(old self, id) }
@@ -305,7 +310,7 @@ fn Tree.remove_leaf(edit self, leaf: ScopeId<K, S>) -> ScopeId<K, S> {
     if id != leaf and (old self).has(id) { @has_same_scope(old self, id) }
   }
 
-  claim @locate((old self).path_of(leaf)) is none
+  claim @locate((old self).path_of(leaf)) is none and @scopes.size() == old @scopes.size() - 1
   claim @has(result) and (old self).path_of(leaf).size == @path_of(result).size + 1
   claim @path_of(result).is_prefix_of((old self).path_of(leaf))
 

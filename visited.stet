@@ -365,6 +365,8 @@ fn VisitedMap.run_and_leave<K: Key + Copy + Owned, S: Owned, R: Owned, E>(
   answer = body(edit self) catch failure {
     // The body may have failed inside scopes that it entered by hand.
     while @open.size >= depth {
+      decreases @open.size
+
       @keep_contents()
       @leave()
     }

@@ -72,3 +72,16 @@ proof fn one_more_path<K: Key + Copy + Owned, S: Owned>(
     path == after.path_of(added) or after.locate(path) == before.locate(path)
   }
 }
+
+spec fn Tree.count_deeper(self, depth: Int) -> Int {
+  @scopes.values.count(scope => scope.path.size > depth)
+}
+
+// This is why a walk down the tree comes to an end.
+proof fn fewer_are_deeper<K: Key + Copy + Owned, S: Owned>(tree: Tree<K, S>, id: ScopeId<K, S>) {
+  require tree.has(id)
+
+  claim tree.count_deeper(tree.path_of(id).size) < tree.count_deeper(tree.path_of(id).size - 1)
+
+  prove tree.scopes.values[tree.scopes.position_of(id)].path.size == tree.path_of(id).size
+}
