@@ -372,3 +372,48 @@ test "calls that are out of order panic, and don't expire anything by a guess" {
     map.next_scope((edit a) => a.enter_next())
   })
 }
+
+test "scopes can nest far deeper than the stack would allow" {
+  depth = 100_000
+  var map = VisitedMap<Int, Int>.new()
+  map.begin_pass()
+  for _ in 0..depth { map.enter_next() }
+  _ = map.state(() => 7)
+  for _ in 0..depth { map.leave() }
+  expect map.end_pass().is_empty()
+
+  lapsed = map.run_pass(_ => {})
+  expect lapsed.map(entry => (entry.path.size, entry.state)) == [(depth, 7)]
+}
+
+test "a long list that's reversed and scrolled loses only the rows that left" {
+  rows = 50_000
+  var map = VisitedMap<Int, Int>.new()
+  _ = map.run_pass(
+    (edit list) => for row in 0..rows {
+      list.scope(row, (edit cell) => { _ = cell.state(() => row) })
+    }
+  )
+
+  lapsed = map.run_pass(
+    (edit list) => for row in reverse 3..rows {
+      expect list.scope(row, (edit cell) => cell.state(() => -1)) == row
+    }
+  )
+
+  expect lapsed.map(entry => entry.state).sorted() == [0, 1, 2]
+}
+
+unique type Texture { id: Int }
+data Cell { row: Int, column: Int }
+
+test "a key can be a record, and a state needn't be copyable" {
+  var map = VisitedMap<Cell, Texture>.new()
+  _ = map.run_pass((edit grid) => {
+    grid.scope(Cell { row: 1, column: 2 }, (edit cell) => {
+      _ = cell.state(() => Texture { id: 9 })
+    })
+  })
+
+  expect map.clear().map(entry => entry.state.id) == [9]
+}
