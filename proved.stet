@@ -1,7 +1,7 @@
 // Laws about several calls, and about `get` and `state`, which can't have claims of their own since
 // they return places. This file is only here for its proofs, and callers can't import it.
 
-import ./visited { Step, VisitedMap }
+import ./visited { Lapsed, Step, VisitedMap }
 
 type Counts = VisitedMap<Text, Int>
 type Route = List<Step<Text>>
@@ -102,4 +102,15 @@ pub fn abandon_after(edit map: Counts, calls: [Call]) {
   map.begin_pass()
   make_calls(edit map, calls)
   map.abandon_pass()
+}
+
+// After `clear`, every state that could be found has been handed back, and none can be found.
+pub fn clear_all(edit map: Counts) -> List<Lapsed<Text, Int>> {
+  claim terminates
+  claim every path: Route { map.get(path) is none }
+  claim every path: Route {
+    if (old map).get(path) is some(state) { result.has(Lapsed { path, state }) }
+  }
+
+  map.clear()
 }
