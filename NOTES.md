@@ -17,3 +17,13 @@
 5. A pass that I abandon expires nothing, and uses up nobody's grace.
 6. What's inside a scope that I skip is kept.
 7. A scope that I stop visiting lapses when its grace period is over, no sooner and no later.
+
+## Other rules
+- A scope that was never asked for a state isn't handed back when it lapses, though its contents are.
+- The root scope, whose path is empty, can have a state too. It never lapses, and `clear` returns it.
+- Lapsed entries come in the same order for the same calls, but only "children first" is promised.
+- A key that returns after its scope has lapsed starts afresh, with no state and no grace.
+- A negative grace panics.
+- If `make` fails, `state` passes the failure on, and the scope stays open with no state.
+- Dropping the map drops its states without handing them back.
+- Only Stet programs can call the package, since it's generic.
