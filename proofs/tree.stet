@@ -82,6 +82,4 @@ proof fn fewer_are_deeper<K: Key + Copy + Owned, S: Owned>(tree: Tree<K, S>, id:
   require tree.has(id)
 
   claim tree.count_deeper(tree.path_of(id).size) < tree.count_deeper(tree.path_of(id).size - 1)
-
-  prove tree.scopes.values[tree.scopes.position_of(id)].path.size == tree.path_of(id).size
 }
