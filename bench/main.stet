@@ -26,6 +26,17 @@ fn draw_panels(edit map: Counts, rows: [Int]) {
   }
 }
 
+// Reaches each row by its path, as an event handler would, and skips the panels.
+fn look_up_rows(edit map: Counts) {
+  for panel in 0..panel_count {
+    map.skip(panel)
+    for row in 0..row_count {
+      edit count = map.get([:key(panel), :key(row)]) else panic("a skipped row is kept")
+      count += 1
+    }
+  }
+}
+
 fn rows_from(first: Int) -> List<Int> { List.filled_by(row_count, row => first + row) }
 
 // Fills a map, and then times `draw`, which is given each frame's number.
@@ -52,4 +63,5 @@ fn main() {
   time_frames("scrolled by a row", (edit map, frame) => draw_panels(edit map, rows_from(frame)))
   time_frames("replaced", (edit map, frame) => draw_panels(edit map, rows_from(frame * row_count)))
   time_frames("skipped", (edit map, _) => for panel in 0..panel_count { map.skip(panel) })
+  time_frames("looked up by path", (edit map, _) => look_up_rows(edit map))
 }
