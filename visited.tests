@@ -312,6 +312,74 @@ test "a scope whose body fails is left, and keeps what the body hadn't reached" 
   expect lapsed.is_empty() and map.get([:key("a"), :key("x")]) == 1
 }
 
+// Runs `body` in the scope "a", or in the next scope that has no key.
+fn in_scope<E>(edit map: Counts, is_keyed: Bool, body: fn(edit Counts) fails E) {
+  if is_keyed { map.scope("a", body) } else { map.next_scope(body) }
+}
+
+test "a failed body keeps its scope's contents, and those of the scopes that it left open" {
+  is_keyed = each(true, false)
+  var map = Counts.new()
+  map.begin_pass()
+  in_scope(edit map, is_keyed, (edit outer) => {
+    count_each(edit outer, ["x"])
+    outer.enter("b")
+    count_each(edit outer, ["y"])
+    outer.enter("c")
+    count_each(edit outer, ["z"])
+    for _ in 0..2 { outer.leave() }
+  })
+
+  _ = map.end_pass()
+
+  map.begin_pass()
+  expect in_scope(edit map, is_keyed, (edit outer) => {
+    outer.enter("b")
+    outer.enter("c")
+    fail NoRoom {}
+  }) fails NoRoom {}
+
+  expect map.path().is_empty()
+  expect finish(edit map) == "" and map.clear().size == 3
+}
+
+test "a failed body doesn't keep its scope's siblings, or what it missed in a scope that it left" {
+  is_keyed = each(true, false)
+  var map = Counts.new()
+  map.begin_pass()
+  count_each(edit map, ["sibling"])
+  in_scope(edit map, is_keyed, (edit outer) => {
+    outer.scope("b", (edit inner) => count_each(edit inner, ["x"]))
+  })
+
+  _ = map.end_pass()
+
+  map.begin_pass()
+  expect in_scope(edit map, is_keyed, (edit outer) => {
+    outer.scope("b", _ => {})
+    fail NoRoom {}
+  }) fails NoRoom {}
+
+  expect finish(edit map) == if is_keyed { "/a/b/x=1 /sibling=1" } else { "/#0/b/x=1 /sibling=1" }
+}
+
+test "a body may abandon the pass and then fail, at any depth" {
+  depth = each(0..3)
+  var map = with_grace(0, 0)
+  expect map.run_pass((edit root) => abandon_and_fail(edit root, depth)) fails NoRoom {}
+  expect not map.is_in_pass()
+  expect flat_pass(edit map, []) == "/a/x=1 /a=1"
+}
+
+fn abandon_and_fail(edit map: Counts, depth: Int) {
+  if depth == 0 {
+    map.abandon_pass()
+    fail NoRoom {}
+  }
+
+  in_scope(edit map, depth == 1, (edit inner) => abandon_and_fail(edit inner, depth - 1))
+}
+
 test "the body of a repeated key isn't run" {
   var map = Counts.new(), runs = 0
   map.begin_pass()
