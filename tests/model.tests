@@ -50,6 +50,12 @@ fn Model.skip(edit self, step: Step<Name>) -> Route? {
 
 fn Model.leave(edit self) { @current = parent_of(@current) }
 
+// What a failure does to the scopes that are open inside `outer`.
+fn Model.fail_back_to(edit self, outer: Route) {
+  @kept.append(@visited.filter(path => path.size > outer.size and is_within(@current, path)))
+  @current = outer
+}
+
 fn Model.forget_pass(edit self) { self = Model { entries: @entries } }
 
 // Returns the entries that lapse, in no particular order.
@@ -67,7 +73,7 @@ fn Model.end_pass(edit self) -> List<Entry> {
   lapsed
 }
 
-// The calls that are made in a pass. One that ends the pass also begins the next.
+// The calls that are made in a pass.
 type Call =
   | enter(Name)
   | enter_next
@@ -77,56 +83,120 @@ type Call =
   | state
   | keep_contents
   | set_grace(Grace)
-  | end_pass
-  | abandon_pass
-  | abandon_and_clear
+  | scope(Name, Body)
+  | next_scope(Body)
+
+// A body catches the failures of the bodies inside it, unless they've abandoned the pass. It only
+// leaves the scopes that are still open if it's going to return.
+data Body { calls: List<Call>, ending: Ending }
+type Ending = return_normally | give_up | abandon_and_give_up
+data GaveUp { has_abandoned: Bool }
+
+type Event = pass_by_hand(Body) | run_pass(Body) | clear
+
+type Numbers = VisitedMap<Name, Int>
 
 // Every state is a number of its own, so that one that's lost, swapped or returned twice shows.
-type Trial {
-  map: VisitedMap<Name, Int> = VisitedMap.new(),
-  model: Model = Model {},
-  states_made: Int = 0,
-  handed_back: List<Int> = [],
+type Trial { model: Model = Model {}, states_made: Int = 0, handed_back: List<Int> = [] }
+
+fn Trial.run_event(edit self, edit map: Numbers, event: Event) {
+  match event {
+    :pass_by_hand(body) => {
+      map.begin_pass()
+      @run_body(edit map, body) catch failure {
+        if not failure.has_abandoned { map.abandon_pass() }
+        return @model.forget_pass()
+      }
+
+      lapsed = map.end_pass()
+      @check_lapsed(map, lapsed, @model.end_pass())
+    }
+    :run_pass(body) => {
+      lapsed = map.run_pass((edit root) => @run_body(edit root, body)) catch _ {
+        return @model.forget_pass()
+      }
+
+      expect body.ending is :return_normally
+      @check_lapsed(map, lapsed, @model.end_pass())
+    }
+    :clear => {
+      lapsed = map.clear()
+      @check_lapsed(map, lapsed, replace(edit @model, Model {}).entries)
+    }
+  }
 }
 
-fn Trial.make_call(edit self, call: Call) {
+fn Trial.run_body(edit self, edit map: Numbers, body: Body) fails GaveUp {
+  home = copy @model.current
+  expect map.path() == home
+  for call in body.calls {
+    if call is :leave and @model.current == home { continue }
+    @make_call(edit map, call)
+    expect map.path() == @model.current
+    @check_states(map)
+  }
+
+  match body.ending {
+    :return_normally => while @model.current != home { @make_call(edit map, :leave) }
+    :give_up => fail GaveUp { has_abandoned: false }
+    :abandon_and_give_up => {
+      map.abandon_pass()
+      fail GaveUp { has_abandoned: true }
+    }
+  }
+}
+
+fn Trial.make_call(edit self, edit map: Numbers, call: Call) fails GaveUp {
   match call {
-    :enter(name) => expect repeated_path(() => @map.enter(name)) == @model.enter(:key(name))
-    :skip(name) => expect repeated_path(() => @map.skip(name)) == @model.skip(:key(name))
+    :enter(name) => expect repeated_path(() => map.enter(name)) == @model.enter(:key(name))
+    :skip(name) => expect repeated_path(() => map.skip(name)) == @model.skip(:key(name))
     :enter_next => {
       expect @model.enter(@model.next_step()) is none
-      @map.enter_next()
+      map.enter_next()
     }
     :skip_next => {
       expect @model.skip(@model.next_step()) is none
-      @map.skip_next()
+      map.skip_next()
     }
-    :leave => if not @model.current.is_empty() { @leave() }
-    :state => @ask_for_state()
+    :leave => {
+      @model.leave()
+      map.leave()
+    }
+    :state => @ask_for_state(edit map)
     :keep_contents => {
       @model.kept.push(@model.current)
-      @map.keep_contents()
+      map.keep_contents()
     }
     :set_grace(passes) => {
       @model.entry(copy @model.current).grace = passes
-      @map.set_grace(passes)
+      map.set_grace(passes)
     }
-    :end_pass => {
-      while not @model.current.is_empty() { @leave() }
-      @check_lapsed(@map.end_pass(), @model.end_pass())
-      @map.begin_pass()
-    }
-    :abandon_pass => {
-      @model.forget_pass()
-      @map.abandon_pass()
-      @map.begin_pass()
-    }
-    :abandon_and_clear => {
-      @map.abandon_pass()
-      @check_lapsed(@map.clear(), replace(edit @model, Model {}).entries)
-      @map.begin_pass()
-    }
+    :scope(name, body) => @run_scope(edit map, :key(name), body)
+    :next_scope(body) => @run_scope(edit map, @model.next_step(), body)
   }
+}
+
+fn Trial.run_scope(edit self, edit map: Numbers, step: Step<Name>, body: Body) fails GaveUp {
+  outer = copy @model.current
+  repeated = @model.enter(step)
+  match step {
+    :key(name) => map.scope(name, (edit inner) => @run_body(edit inner, body))
+    :nth(_) => map.next_scope((edit inner) => @run_body(edit inner, body))
+  } catch failure {
+    match failure {
+      DuplicateKey(duplicate) => expect duplicate.path == repeated
+      GaveUp(gave_up) => {
+        expect repeated is none and map.is_in_pass() != gave_up.has_abandoned
+        if gave_up.has_abandoned { fail gave_up }
+        @model.fail_back_to(outer)
+      }
+    }
+
+    return
+  }
+
+  expect repeated is none and body.ending is :return_normally
+  @model.leave()
 }
 
 fn repeated_path(call: fn() fails DuplicateKey<Name>) -> Route? {
@@ -134,12 +204,7 @@ fn repeated_path(call: fn() fails DuplicateKey<Name>) -> Route? {
   none
 }
 
-fn Trial.leave(edit self) {
-  @model.leave()
-  @map.leave()
-}
-
-fn Trial.ask_for_state(edit self) {
+fn Trial.ask_for_state(edit self, edit map: Numbers) {
   fresh = @states_made
   edit entry = @model.entry(copy @model.current)
   if entry.state is none {
@@ -147,68 +212,81 @@ fn Trial.ask_for_state(edit self) {
     @states_made += 1
   }
 
-  expect @map.state(() => fresh) == entry.state
+  expect map.state(() => fresh) == entry.state
 }
 
-fn Trial.check_lapsed(edit self, lapsed: [Lapsed<Name, Int>], entries: [Entry]) {
+fn Trial.check_states(self, map: Numbers) {
+  for entry in @model.entries { expect map.get(entry.path) == entry.state }
+}
+
+fn Trial.check_lapsed(edit self, map: Numbers, lapsed: [Lapsed<Name, Int>], entries: [Entry]) {
   expected = entries.filter_map(entry => Lapsed { path: entry.path, state: try entry.state })
   expect lapsed.sorted_by(entry => entry.state) == expected.sorted_by(entry => entry.state)
   for position, entry in lapsed {
     expect not lapsed[position + 1..].any(later => is_within(later.path, entry.path))
-    expect @map.get(entry.path) is none
+    expect map.get(entry.path) is none
     @handed_back.push(entry.state)
   }
 }
 
-fn check_against_model(calls: [Call]) {
-  var trial = Trial {}
-  trial.map.begin_pass()
-  for call in calls {
-    trial.make_call(call)
-    expect trial.map.path() == trial.model.current
-    for entry in trial.model.entries { expect trial.map.get(entry.path) == entry.state }
+fn check_against_model(events: [Event]) {
+  var trial = Trial {}, map = Numbers.new()
+  for event in events {
+    trial.run_event(edit map, event)
+    expect not map.is_in_pass()
+    trial.check_states(map)
   }
 
-  trial.make_call(:abandon_and_clear)
+  trial.run_event(edit map, :clear)
   expect trial.handed_back.sorted() == List.filled_by(trial.states_made, number => number)
 }
 
-test "the map agrees with the model" (calls: List<Call>) { check_against_model(calls) }
+test "the map agrees with the model" (events: List<Event>) { check_against_model(events) }
 
 // Generated lists are short, and seldom return to a nested scope. These are shaped like real
 // passes.
 test "the map agrees with the model over many passes" (seed: u64) {
-  var rng = random.new(seed), calls = List<Call>()
+  var rng = random.new(seed), events = List<Event>()
   for _ in 0..25 {
-    add_scope_body(edit calls, edit rng, 3)
-    calls.push(if rng.below(5) == 0 { :abandon_pass } else { :end_pass })
+    body = random_body(edit rng, 3)
+    events.push(if rng.below(2) == 0 { :pass_by_hand(body) } else { :run_pass(body) })
   }
 
-  check_against_model(calls)
+  check_against_model(events)
+}
+
+// A body that gives up does so partway, perhaps inside scopes that it entered by hand.
+fn random_body(edit rng: random.Rng, levels: Int) -> Body {
+  var calls = List<Call>()
+  add_scope_body(edit calls, edit rng, levels)
+  if rng.below(5) > 0 { return Body { calls, ending: :return_normally } }
+  calls.truncate(rng.below(calls.size + 1))
+  Body { calls, ending: if rng.below(6) == 0 { :abandon_and_give_up } else { :give_up } }
 }
 
 fn add_scope_body(edit calls: List<Call>, edit rng: random.Rng, levels: Int) {
   if rng.below(4) > 0 { calls.push(:state) }
   if rng.below(4) == 0 { calls.push(:set_grace(rng.below(4))) }
   if levels == 0 { return }
-  var used = List<Call>()
+  var used = List<Name>()
   for _ in 0..rng.below(6) {
     name = Name.all[rng.below(3)]
     call: Call = match rng.below(10) {
       0 => :skip(name)
       1 => :skip_next
       2 => :keep_contents
-      3 | 4 => :enter_next
+      3 => :enter_next
+      4 => :next_scope(random_body(edit rng, levels - 1))
+      5 | 6 => :scope(name, random_body(edit rng, levels - 1))
       else => :enter(name)
     }
 
     calls.push(call)
-    is_repeated = used.has(:enter(name)) or used.has(:skip(name))
-    if call is :enter_next or (call is :enter(_) and not is_repeated) {
+    if call is :enter_next or (call is :enter(_) and not used.has(name)) {
       add_scope_body(edit calls, edit rng, levels - 1)
       calls.push(:leave)
     }
 
-    used.push(call)
+    if call is :enter(_) | :skip(_) | :scope(_, _) { used.push(name) }
   }
 }
