@@ -59,6 +59,9 @@ Where closures don't suit, use `begin_pass()`, `enter(key)`, `enter_next()`, `le
 `end_pass()` or `abandon_pass()`. `is_in_pass()` says whether a pass is open. Calls that are out of
 order panic, such as ending a pass with a scope still open.
 
+A body can use those calls too. It panics if it leaves the scope that it's run in, ends the pass or
+begins another. It may abandon the pass, or stop with scopes still open, but only if it then fails.
+
 ## When an entry lapses
 
 A pass *misses* a scope if it goes into the scope's parent, doesn't keep the parent's contents, and

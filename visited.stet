@@ -50,6 +50,9 @@ pub type VisitedMap<K: Key + Copy + Owned, S: Owned> {
   // The root comes first, and the current scope last. It's empty between passes.
   open: List<OpenScope<K, S>> = [],
 
+  // How many of the open scopes are held open, because a body is running in the last of them.
+  held: Size = 0,
+
   // The scopes that this pass has missed, which are noted as it leaves their parents. Ending the
   // pass looks only at these, so it costs nothing for a scope that's unchanged or skipped.
   missed: List<ScopeId<K, S>> = [],
@@ -123,6 +126,7 @@ pub fn VisitedMap.enter_next(edit self) {
 // Returns to the scope around the current one.
 pub fn VisitedMap.leave(edit self) {
   require @open.size > 1, "every leave needs an enter"
+  require @open.size > @held, "a body can't leave the scope that it's run in"
 
   spec inner = (old self).current_path()
 
@@ -214,6 +218,7 @@ pub fn VisitedMap.path(self) -> List<Step<K>> {
 // Ends the pass, removes the entries that lapsed and returns them, children first.
 pub fn VisitedMap.end_pass(edit self) -> List<Lapsed<K, S>> {
   require @open.size == 1, "a pass has to have begun, and to have left every scope that it entered"
+  require @held == 0, "a body can't end the pass that it's run in"
 
   spec before = old self
 
@@ -272,6 +277,7 @@ pub fn VisitedMap.abandon_pass(edit self) {
   claim identical(@tree, old @tree) and not @is_in_pass()
 
   @open.clear()
+  @held = 0
   @missed.clear()
 }
 
@@ -283,7 +289,7 @@ pub fn VisitedMap.run_pass<K: Key + Copy + Owned, S: Owned, E>(
   require not @is_in_pass()
 
   @begin_pass()
-  body(edit self) catch failure {
+  @run_held(body) catch failure {
     if @is_in_pass() { @abandon_pass() }
     fail failure
   }
@@ -362,7 +368,7 @@ fn VisitedMap.run_and_leave<K: Key + Copy + Owned, S: Owned, R: Owned, E>(
   body: fn(edit VisitedMap<K, S>) -> R fails E,
 ) -> R fails E {
   depth = @open.size
-  answer = body(edit self) catch failure {
+  answer = @run_held(body) catch failure {
     // The body may have failed inside scopes that it entered by hand.
     while @open.size >= depth {
       decreases @open.size
@@ -374,12 +380,34 @@ fn VisitedMap.run_and_leave<K: Key + Copy + Owned, S: Owned, R: Owned, E>(
     fail failure
   }
 
-  if @open.size != depth {
-    panic("a scope's body has to leave just the scopes that it entered")
-  }
-
   @leave()
   answer
+}
+
+// Runs `body`, and panics unless it stays inside the current scope and the current pass. Only a
+// body that fails may have left scopes open, or abandoned the pass.
+fn VisitedMap.run_held<K: Key + Copy + Owned, S: Owned, R: Owned, E>(
+  edit self,
+  body: fn(edit VisitedMap<K, S>) -> R fails E,
+) -> R fails E {
+  pass = @pass
+  depth = @open.size
+  outer = replace(edit @held, depth)
+  answer = body(edit self) catch failure {
+    @release(pass, outer)
+    fail failure
+  }
+
+  @release(pass, outer)
+  if not @is_in_pass() { panic("a body that abandons its pass has to fail") }
+  if @open.size != depth { panic("a body has to leave the scopes that it entered") }
+  answer
+}
+
+// Goes back to holding what was held before a body ran in this pass.
+fn VisitedMap.release(edit self, pass: Int, outer: Size) {
+  if @pass != pass { panic("a body can't begin another pass") }
+  if @is_in_pass() { @held = outer }
 }
 
 // Notes the children that the pass has missed in a scope that it's leaving.

@@ -441,6 +441,83 @@ test "calls that are out of order panic, and don't expire anything by a guess" {
   })
 }
 
+// What a body might do that would take it out of its own scope or pass.
+type Escape =
+  | leave
+  | leave_for_a_sibling
+  | leave_and_abandon
+  | end_pass
+  | end_and_begin
+  | abandon_and_begin
+  | abandon_and_run_a_pass
+
+fn make_escape(edit map: Counts, escape: Escape) {
+  depth = map.path().size
+  match escape {
+    :leave => map.leave()
+    :leave_for_a_sibling => {
+      map.leave()
+      map.enter_next()
+    }
+    :leave_and_abandon => {
+      map.leave()
+      map.abandon_pass()
+    }
+    :end_pass | :end_and_begin => {
+      for _ in 0..depth { map.leave() }
+      _ = map.end_pass()
+    }
+    :abandon_and_begin => map.abandon_pass()
+    :abandon_and_run_a_pass => {
+      map.abandon_pass()
+      _ = map.run_pass(_ => {})
+    }
+  }
+
+  // This goes back to the same depth, so that the depth alone doesn't show what happened.
+  if escape is :end_and_begin | :abandon_and_begin {
+    map.begin_pass()
+    for _ in 0..depth { map.enter_next() }
+  }
+}
+
+type Runner = run_pass | scope | next_scope
+
+// Runs a body, and catches its failure.
+fn run_by<E>(edit map: Counts, runner: Runner, body: fn(edit Counts) fails E) {
+  if runner is :run_pass {
+    _ = map.run_pass(body) catch _ {}
+  } else {
+    map.begin_pass()
+    in_scope(edit map, runner is :scope, body) catch _ {}
+  }
+}
+
+test "a body that gets out of its scope or its pass panics, whether it then returns or fails" {
+  sim.allow_panics(1)
+  runner = each(Runner.all)
+  escape = each(Escape.all)
+  is_failing = each(false, true)
+  expect panics((edit map) => run_by(edit map, runner, (edit inner) => {
+    // A body that ran inside this one mustn't loosen the check.
+    inner.next_scope(_ => {})
+    inner.next_scope(_ => fail NoRoom {}) catch _ {}
+    make_escape(edit inner, escape)
+    if is_failing { fail NoRoom {} }
+  }))
+}
+
+test "a body that leaves a scope open, or abandons the pass, panics unless it fails" {
+  sim.allow_panics(1)
+  runner = each(Runner.all)
+  is_abandoning = each(false, true)
+  is_failing = each(false, true)
+  expect is_failing != panics((edit map) => run_by(edit map, runner, (edit inner) => {
+    if is_abandoning { inner.abandon_pass() } else { inner.enter_next() }
+    if is_failing { fail NoRoom {} }
+  }))
+}
+
 test "scopes can nest far deeper than the stack would allow" {
   depth = 100_000
   var map = VisitedMap<Int, Int>.new()
