@@ -39,6 +39,34 @@ pub type Call =
   | keep_contents
   | set_grace(Size)
 
+// The scope that the call enters or skips.
+spec fn is_visited_by(map: Counts, call: Call, path: [Step<Text>]) -> Bool {
+  match call {
+    :enter(key) | :skip(key) => path == map.current_path() + [:key(key)]
+    :enter_next | :skip_next => path == map.current_path() + [:nth(map.next_number())]
+    else => false
+  }
+}
+
+// A key that's refused is passed over.
+fn make_call(edit map: Counts, call: Call) {
+  claim loses_nothing(map, old map)
+  claim every path: Route {
+    map.was_visited(path) == ((old map).was_visited(path) or is_visited_by(old map, call, path))
+  }
+
+  match call {
+    :enter(key) => map.enter(key) catch _ {}
+    :enter_next => map.enter_next()
+    :skip(key) => map.skip(key) catch _ {}
+    :skip_next => map.skip_next()
+    :leave => map.leave()
+    :state(fresh) => _ = ask_for_state(edit map, fresh)
+    :keep_contents => map.keep_contents()
+    :set_grace(passes) => map.set_grace(passes)
+  }
+}
+
 // No call in a pass takes away a state, or forgets a visit.
 fn make_calls(edit map: Counts, calls: [Call]) {
   claim loses_nothing(map, old map)
@@ -46,16 +74,7 @@ fn make_calls(edit map: Counts, calls: [Call]) {
   for call in calls {
     invariant loses_nothing(map, old map)
 
-    match call {
-      :enter(key) => map.enter(key) catch _ { continue }
-      :enter_next => map.enter_next()
-      :skip(key) => map.skip(key) catch _ { continue }
-      :skip_next => map.skip_next()
-      :leave => map.leave()
-      :state(fresh) => _ = ask_for_state(edit map, fresh)
-      :keep_contents => map.keep_contents()
-      :set_grace(passes) => map.set_grace(passes)
-    }
+    make_call(edit map, call)
   }
 }
 
@@ -91,6 +110,37 @@ pub fn is_refused_again(edit map: Counts, key: Text, between: [Call]) -> Bool {
   if map.path() != outer { return true }  // The law is only about calls that lead back there.
   map.enter(key) catch _ { return true }
   false
+}
+
+// A scope without a key is numbered by how many such siblings the pass has entered or skipped
+// before it. Keyed siblings, other scopes' children and earlier passes make no difference.
+pub fn is_numbered_in_order(edit map: Counts, outer: Route, calls: [Call]) -> Bool {
+  claim result
+
+  var count: Size = 0
+  map.begin_pass()
+  for call in calls {
+    // A longer path couldn't have children, since theirs wouldn't fit in a list.
+    invariant if outer.size < 1 << 48 { map.has_numbered(outer, count) }
+
+    here = map.path()
+    prove if here == outer { map.next_number() == count } by {
+      prove not map.was_visited(here + [:nth(map.next_number())])
+      prove not map.was_visited(outer + [:nth(count)])
+    }
+
+    prove every number: Size {
+      is_visited_by(map, call, outer + [:nth(number)])
+        == (call is :enter_next | :skip_next and here == outer and number == count)
+    }
+
+    if call is :enter_next | :skip_next and here == outer { count += 1 }
+    make_call(edit map, call)
+  }
+
+  if map.path() != outer { return true }  // The law is only about calls that lead there.
+  map.enter_next()
+  map.path() == outer + [:nth(count)]
 }
 
 // An abandoned pass expires nothing, whatever it did.

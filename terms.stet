@@ -23,6 +23,18 @@ pub spec fn VisitedMap.was_visited(self, path: [Step<K>]) -> Bool {
   @visits_at(path)?.last_pass == @pass
 }
 
+// The scopes without keys that the latest pass has visited in this one are numbers 0 to count - 1.
+pub spec fn VisitedMap.has_numbered(self, outer: [Step<K>], count: Int) -> Bool {
+  every number: Size { @was_visited(outer + [:nth(number)]) == (number < count) }
+}
+
+// The number that the current scope gives out next.
+pub spec fn VisitedMap.next_number(self) -> Size {
+  claim if @is_in_pass() { @has_numbered(@current_path(), result) }
+
+  @open.last()?.next_nth else 0
+}
+
 // One scope's record is now `visits`, and every other scope's is as it was.
 spec fn VisitedMap.has_only_set(
   self,

@@ -60,6 +60,7 @@ pub type VisitedMap<K: Key + Copy + Owned, S: Owned> {
   claim visits_are_sound(@tree, @pass)
   claim open_scopes_are_sound(@tree, @pass, @open)
   claim every scope in @open { count_is_sound(@tree, @pass, scope) }
+  claim every scope in @open { numbers_are_sound(@tree, @pass, scope) }
   claim missed_scopes_are_sound(@tree, @pass, @open, @missed)
 
 pub fn VisitedMap.new() -> VisitedMap<K, S> {
@@ -112,15 +113,12 @@ pub fn VisitedMap.enter(edit self, take key: K) fails DuplicateKey<K> {
 pub fn VisitedMap.enter_next(edit self) {
   require @is_in_pass()
 
-  spec inner = (old self).current_path() + [:nth((old self).current().next_nth)]
+  spec inner = (old self).current_path() + [:nth((old self).next_number())]
 
-  claim not (old self).was_visited(inner)
   claim @has_same_states(old self) and @pass == old @pass
   claim @current_path() == inner and @has_only_visited(old self, inner)
 
-  nth = @current().next_nth
-  @current().next_nth += 1
-  if not @enter_step(:nth(nth)) { panic("a scope gives out each number once") }
+  if not @enter_step(:nth(@current().next_nth)) { panic("a scope gives out each number once") }
 }
 
 // Returns to the scope around the current one.
@@ -182,9 +180,9 @@ pub fn VisitedMap.skip(edit self, take key: K) fails DuplicateKey<K> {
 pub fn VisitedMap.skip_next(edit self) {
   require @is_in_pass()
 
-  spec inner = (old self).current_path() + [:nth((old self).current().next_nth)]
+  spec inner = (old self).current_path() + [:nth((old self).next_number())]
 
-  claim not (old self).was_visited(inner) and @has_only_skipped(old self, inner)
+  claim @has_only_skipped(old self, inner)
 
   @enter_next()
   @keep_contents()
@@ -339,7 +337,7 @@ fn VisitedMap.current(self) -> edit OpenScope<K, S> { @open[@open.size - 1] }
 
 // Returns false, and enters nothing, if this pass has been there already.
 fn VisitedMap.enter_step(edit self, step: Step<K>) -> Bool {
-  proved require @is_in_pass()
+  proved require @is_in_pass() and if step is :nth(number) { number == @next_number() }
 
   spec inner = (old self).current_path() + [step]
 
@@ -356,6 +354,7 @@ fn VisitedMap.enter_step(edit self, step: Step<K>) -> Bool {
   if visits.last_pass == @pass { return false }
   @tree.set_visits(child, visits.renewed(@pass))
   proof counts_survive_a_visit(old @tree, @tree, @pass, @open, step, child)
+  if step is :nth(_) { @current().next_nth += 1 }
   @current().children_entered += 1
   @current().entered = proof_only(@current().entered + [step])
   prove count_is_sound(@tree, @pass, @open[@open.size - 1])

@@ -42,6 +42,18 @@ spec fn count_is_sound<K: Key + Copy + Owned, S: Owned>(
     }
 }
 
+// The scope's children without keys have been visited up to its next number, and no further.
+spec fn numbers_are_sound<K: Key + Copy + Owned, S: Owned>(
+  scopes: Tree<K, S>,
+  pass: Int,
+  scope: OpenScope<K, S>,
+) -> Bool {
+  every number: Size {
+    (scopes.child_of(scope.id, :nth(number)) is some(child) and is_visited(scopes, pass, child))
+      == (number < scope.next_nth)
+  }
+}
+
 // The open scopes have been visited, and each is inside the one before.
 spec fn open_scopes_are_sound<K: Key + Copy + Owned, S: Owned>(
   scopes: Tree<K, S>,
