@@ -11,12 +11,24 @@ pub proof fn get_finds_the_state(map: Counts, path: Route) {
   claim map.get(path) == map.state_at(path)
 }
 
+// `get` returns for any path, in a pass or between passes.
+pub fn look_up(map: Counts, path: Route) -> Int? {
+  claim never panics
+  claim terminates
+  claim result == map.state_at(path)
+
+  try map.get(path)
+}
+
 // `state` returns the current scope's state, only makes one if there's none, and touches no other.
 pub fn ask_for_state(edit map: Counts, fresh: Int) -> Int {
   require map.is_in_pass()
 
   spec here = (old map).current_path()
 
+  claim never panics
+  claim terminates
+  claim map.is_in_same_body(old map)
   claim result == ((old map).state_at(here) else fresh) and map.state_at(here) == result
   claim map.current_path() == here
   claim every path: Route {
@@ -50,6 +62,7 @@ spec fn is_visited_by(map: Counts, call: Call, path: [Step<Text>]) -> Bool {
 
 // A key that's refused is passed over.
 fn make_call(edit map: Counts, call: Call) {
+  claim map.is_in_same_body(old map)
   claim loses_nothing(map, old map)
   claim every path: Route {
     map.was_visited(path) == ((old map).was_visited(path) or is_visited_by(old map, call, path))
@@ -85,6 +98,71 @@ spec fn loses_nothing(map: Counts, before: Counts) -> Bool {
     and every path: Route {
       if before.was_visited(path) { map.was_visited(path) }
     }
+}
+
+// Calls are in order if each `leave` matches an earlier `enter`. This passes over any that doesn't.
+fn make_calls_in_order(edit map: Counts, calls: [Call]) {
+  require map.is_in_pass()
+
+  claim never panics
+  claim terminates
+  claim stays_inside(map, old map) and loses_nothing(map, old map)
+
+  depth = map.path().size
+  for call in calls {
+    invariant stays_inside(map, old map) and loses_nothing(map, old map)
+
+    if call is not :leave or map.path().size > depth { make_call(edit map, call) }
+  }
+}
+
+// The same, and then it leaves the scopes that the calls left open.
+fn make_balanced_calls(edit map: Counts, calls: [Call]) {
+  require map.is_in_pass()
+
+  claim never panics
+  claim terminates
+  claim map.is_in_same_body(old map) and loses_nothing(map, old map)
+  claim map.current_path() == (old map).current_path()
+
+  depth = map.path().size
+  make_calls_in_order(edit map, calls)
+  while map.path().size > depth {
+    invariant stays_inside(map, old map) and loses_nothing(map, old map)
+    decreases map.current_path().size
+
+    map.leave()
+  }
+}
+
+spec fn stays_inside(map: Counts, before: Counts) -> Bool {
+  map.is_in_same_body(before) and before.current_path().is_prefix_of(map.current_path())
+}
+
+pub data Pass { calls: List<Call>, is_abandoned: Bool }
+
+// Calls that are in order all return, from a new map to its last `clear`. The other laws, which are
+// about the calls that return, would allow a panic, and each call's own `never panics` would allow
+// a `require` that nobody could meet.
+pub fn use_in_order(passes: [Pass]) {
+  claim never panics except [visited.out_of_pass_numbers]
+  claim terminates
+
+  var map = Counts.new()
+  for pass in passes {
+    invariant not map.is_in_pass()
+
+    map.begin_pass()
+    if pass.is_abandoned {
+      make_calls_in_order(edit map, pass.calls)
+      map.abandon_pass()
+    } else {
+      make_balanced_calls(edit map, pass.calls)
+      _ = map.end_pass()
+    }
+  }
+
+  _ = map.clear()
 }
 
 // An entry that a pass visits keeps its state, whatever the pass does before and after.

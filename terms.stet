@@ -14,6 +14,11 @@ pub spec fn VisitedMap.current_path(self) -> [Step<K>] {
   if @open.last() is some(scope) { @tree.path_of(scope.id) } else { [] }
 }
 
+// The same pass is open, and no other body has begun or ended in it.
+internal spec fn VisitedMap.is_in_same_body(self, before: VisitedMap<K, S>) -> Bool {
+  @is_in_pass() and @pass == before.pass and @held == before.held
+}
+
 internal spec fn VisitedMap.visits_at(self, path: [Step<K>]) -> Visits? {
   @tree.visits_of(try @tree.locate(path))
 }

@@ -74,6 +74,9 @@ pub fn Tree.new() -> Tree<K, S> {
 pub fn Tree.state(self, id: ScopeId<K, S>) -> edit S? { try @scopes.at(id).state }
 
 pub fn Tree.set_state(edit self, id: ScopeId<K, S>, take state: S) {
+  proved require @has(id)
+
+  claim never panics
   claim @has_same_shape(old self)
   claim every other: ScopeId<K, S> { @visits_of(other) == (old self).visits_of(other) }
   claim identical(@state_at(@path_of(id)), some(old state))
@@ -86,12 +89,18 @@ pub fn Tree.set_state(edit self, id: ScopeId<K, S>, take state: S) {
 }
 
 pub fn Tree.visits(self, id: ScopeId<K, S>) -> Visits {
+  proved require @has(id)
+
+  claim never panics
   claim @visits_of(id) == result
 
   @scopes.at(id).visits
 }
 
 pub fn Tree.set_visits(edit self, id: ScopeId<K, S>, visits: Visits) {
+  proved require @has(id)
+
+  claim never panics
   claim @has_same_shape(old self) and @has_same_states(old self)
   claim @visits_of(id) == visits
   claim every other: ScopeId<K, S> {
@@ -106,9 +115,18 @@ pub fn Tree.children(self, id: ScopeId<K, S>) -> read Map<Step<K>, ScopeId<K, S>
   @scopes.at(id).children
 }
 
-fn Tree.child_count(self, id: ScopeId<K, S>) -> Size { @scopes.at(id).children.size }
+fn Tree.child_count(self, id: ScopeId<K, S>) -> Size {
+  proved require @has(id)
+
+  claim never panics
+
+  @scopes.at(id).children.size
+}
 
 fn Tree.child_at(self, id: ScopeId<K, S>, position: Int) -> ScopeId<K, S> {
+  proved require @has(id) and 0 <= position < @child_count(id)
+
+  claim never panics
   claim @has(result) and @parent_of(result) == id
   claim @child_of(id, @scopes.at(id).children.key_at(position)) == result
   claim @path_of(result) == @path_of(id) + [@scopes.at(id).children.key_at(position)]
@@ -117,6 +135,10 @@ fn Tree.child_at(self, id: ScopeId<K, S>, position: Int) -> ScopeId<K, S> {
 }
 
 fn Tree.child(self, id: ScopeId<K, S>, step: Step<K>) -> ScopeId<K, S>? {
+  proved require @has(id)
+
+  claim never panics
+
   try @scopes.at(id).children.get(step)
 }
 
@@ -128,8 +150,11 @@ pub fn Tree.child_or_insert(
   step: Step<K>,
   guess: Size,
 ) -> ScopeId<K, S> {
+  proved require @has(parent)
+
   spec before = old self
 
+  claim never panics
   claim @root == before.root and result != @root and @has_same_states(before)
   claim @parent_of(result) == parent and @child_of(parent, step) == result
   claim @path_of(result) == before.path_of(parent) + [step]

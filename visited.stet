@@ -57,6 +57,7 @@ pub type VisitedMap<K: Key + Copy + Owned, S: Owned> {
   // pass looks only at these, so it costs nothing for a scope that's unchanged or skipped.
   missed: List<ScopeId<K, S>> = [],
 }
+  claim @held <= @open.size
   claim visits_are_sound(@tree, @pass)
   claim open_scopes_are_sound(@tree, @pass, @open)
   claim every scope in @open { count_is_sound(@tree, @pass, scope) }
@@ -64,6 +65,8 @@ pub type VisitedMap<K: Key + Copy + Owned, S: Owned> {
   claim missed_scopes_are_sound(@tree, @pass, @open, @missed)
 
 pub fn VisitedMap.new() -> VisitedMap<K, S> {
+  claim never panics
+  claim terminates
   claim not result.is_in_pass()
   claim every path: List<Step<K>> { result.state_at(path) is none }
 
@@ -80,11 +83,13 @@ pub fn VisitedMap.get(self, path: [Step<K>]) -> edit S? { @tree.state(try @tree.
 pub fn VisitedMap.begin_pass(edit self) {
   require not @is_in_pass()
 
+  claim never panics except [out_of_pass_numbers]
+  claim terminates
   claim @has_same_states(old self) and @current_path().size == 0
   claim every path: List<Step<K>> { @was_visited(path) == (path.size == 0) }
   claim @has_only_visited(old self, [])
 
-  @pass += 1
+  @pass = @pass.checked_add(1) else out_of_pass_numbers()
   @tree.set_visits(@tree.root, @tree.visits(@tree.root).renewed(@pass))
   @open.push(OpenScope { id: @tree.root })
 }
@@ -96,6 +101,8 @@ pub fn VisitedMap.enter(edit self, take key: K) fails DuplicateKey<K> {
 
   spec inner = (old self).current_path() + [:key(old key)]
 
+  claim never panics
+  claim terminates
   claim fails == (old self).was_visited(inner)
   claim @has_same_states(old self) and @pass == old @pass
   claim if succeeds {
@@ -115,6 +122,8 @@ pub fn VisitedMap.enter_next(edit self) {
 
   spec inner = (old self).current_path() + [:nth((old self).next_number())]
 
+  claim never panics
+  claim terminates
   claim @has_same_states(old self) and @pass == old @pass
   claim @current_path() == inner and @has_only_visited(old self, inner)
 
@@ -128,6 +137,8 @@ pub fn VisitedMap.leave(edit self) {
 
   spec inner = (old self).current_path()
 
+  claim never panics
+  claim terminates
   claim identical(@tree, old @tree) and @pass == old @pass
   claim @current_path() == inner[..inner.size - 1]
 
@@ -154,6 +165,8 @@ pub fn VisitedMap.state<K: Key + Copy + Owned, S: Owned, E>(
 pub fn VisitedMap.keep_contents(edit self) {
   require @is_in_pass()
 
+  claim never panics
+  claim terminates
   claim @has_same_states(old self) and @pass == old @pass and identical(@open, old @open)
   claim (old self).visits_at(@current_path()) is some(visits)
     and @has_only_set(old self, @current_path(), Visits { ..visits, keeps_contents: true })
@@ -168,6 +181,8 @@ pub fn VisitedMap.skip(edit self, take key: K) fails DuplicateKey<K> {
 
   spec inner = (old self).current_path() + [:key(old key)]
 
+  claim never panics
+  claim terminates
   claim fails == (old self).was_visited(inner)
   claim if succeeds { @has_only_skipped(old self, inner) } else { identical(self, old self) }
 
@@ -182,6 +197,8 @@ pub fn VisitedMap.skip_next(edit self) {
 
   spec inner = (old self).current_path() + [:nth((old self).next_number())]
 
+  claim never panics
+  claim terminates
   claim @has_only_skipped(old self, inner)
 
   @enter_next()
@@ -196,6 +213,8 @@ pub fn VisitedMap.skip_next(edit self) {
 pub fn VisitedMap.set_grace(edit self, passes: Int) {
   require @is_in_pass(), passes >= 0
 
+  claim never panics
+  claim terminates
   claim @has_same_states(old self) and @pass == old @pass and identical(@open, old @open)
   claim (old self).visits_at(@current_path()) is some(visits)
     and @has_only_set(old self, @current_path(), Visits { ..visits, grace: passes })
@@ -208,6 +227,8 @@ pub fn VisitedMap.set_grace(edit self, passes: Int) {
 pub fn VisitedMap.path(self) -> List<Step<K>> {
   require @is_in_pass()
 
+  claim never panics
+  claim terminates
   claim result == @current_path()
 
   @tree.path(@current().id)
@@ -220,6 +241,8 @@ pub fn VisitedMap.end_pass(edit self) -> List<Lapsed<K, S>> {
 
   spec before = old self
 
+  claim never panics
+  claim terminates
   claim @tree.accounts_for(before.tree, result) and not @is_in_pass()
   claim every path: List<Step<K>> {
     if before.is_lapsing(path) {
@@ -258,6 +281,7 @@ pub fn VisitedMap.end_pass(edit self) -> List<Lapsed<K, S>> {
     missed.has(id) == (before.tree.has(id) and before.is_missed(before.tree.path_of(id)))
   }
 
+  proof missed_are_apart(before, missed)
   lapsed = expire(edit @tree, @missed)
   @missed.clear()
   prove every path: List<Step<K>> {
@@ -272,6 +296,8 @@ pub fn VisitedMap.end_pass(edit self) -> List<Lapsed<K, S>> {
 pub fn VisitedMap.abandon_pass(edit self) {
   require @is_in_pass()
 
+  claim never panics
+  claim terminates
   claim identical(@tree, old @tree) and not @is_in_pass()
 
   @open.clear()
@@ -325,6 +351,8 @@ pub fn VisitedMap.next_scope<K: Key + Copy + Owned, S: Owned, R: Owned, E>(
 pub fn VisitedMap.clear(edit self) -> List<Lapsed<K, S>> {
   require not @is_in_pass()
 
+  claim never panics
+  claim terminates
   claim @tree.accounts_for(old @tree, result)
   claim every path: List<Step<K>> { @state_at(path) is none }
 
@@ -332,6 +360,9 @@ pub fn VisitedMap.clear(edit self) -> List<Lapsed<K, S>> {
   @tree.remove(@tree.root, edit lapsed)
   lapsed
 }
+
+// At a billion passes a second, this takes nearly three centuries.
+internal fn out_of_pass_numbers() -> never { panic("a map can't run more than 2^63 - 1 passes") }
 
 fn VisitedMap.current(self) -> edit OpenScope<K, S> { @open[@open.size - 1] }
 
@@ -341,6 +372,8 @@ fn VisitedMap.enter_step(edit self, step: Step<K>) -> Bool {
 
   spec inner = (old self).current_path() + [step]
 
+  claim never panics
+  claim terminates
   claim result != (old self).was_visited(inner)
   claim @has_same_states(old self) and @pass == old @pass
   claim if result {
@@ -354,6 +387,9 @@ fn VisitedMap.enter_step(edit self, step: Step<K>) -> Bool {
   if visits.last_pass == @pass { return false }
   @tree.set_visits(child, visits.renewed(@pass))
   proof counts_survive_a_visit(old @tree, @tree, @pass, @open, step, child)
+
+  // The counts can't overflow, since they're limited by how many children there are.
+  proof pigeonhole(@current().entered, counted => counted, @tree.children(@current().id).keys())
   if step is :nth(_) { @current().next_nth += 1 }
   @current().children_entered += 1
   @current().entered = proof_only(@current().entered + [step])
@@ -393,20 +429,24 @@ fn VisitedMap.run_held<K: Key + Copy + Owned, S: Owned, R: Owned, E>(
   depth = @open.size
   outer = replace(edit @held, depth)
   answer = body(edit self) catch failure {
-    @release(pass, outer)
+    @release(pass, depth, outer)
     fail failure
   }
 
-  @release(pass, outer)
+  @release(pass, depth, outer)
   if not @is_in_pass() { panic("a body that abandons its pass has to fail") }
   if @open.size != depth { panic("a body has to leave the scopes that it entered") }
   answer
 }
 
-// Goes back to holding what was held before a body ran in this pass.
-fn VisitedMap.release(edit self, pass: Int, outer: Size) {
+// Goes back to holding what was held before a body ran at this depth, in this pass.
+fn VisitedMap.release(edit self, pass: Int, depth: Size, outer: Size) {
+  proved require outer <= depth
+
   if @pass != pass { panic("a body can't begin another pass") }
-  if @is_in_pass() { @held = outer }
+  if not @is_in_pass() { return }
+  if @held != depth { panic("a body can't replace the map") }
+  @held = outer
 }
 
 // Notes the children that the pass has missed in a scope that it's leaving.
@@ -455,7 +495,9 @@ fn expire<K: Key + Copy + Owned, S: Owned>(
   missed: [ScopeId<K, S>],
 ) -> List<Lapsed<K, S>> {
   proved require missed.all_distinct(id => id) and not missed.has(scopes.root)
+  proved require are_apart(scopes, missed)
 
+  claim never panics
   claim scopes.accounts_for(old scopes, result)
   claim has_expired(scopes, old scopes, missed)
 
@@ -465,6 +507,7 @@ fn expire<K: Key + Copy + Owned, S: Owned>(
     invariant has_expired(scopes, old scopes, missed[..done])
 
     spec previous = scopes
+    prove not is_doomed(old scopes, missed[..done], (old scopes).path_of(id))
     visits = scopes.visits(id)
     prove (old scopes).visits_of(id) == visits and scopes.path_of(id) == (old scopes).path_of(id)
     if visits.missed < visits.grace {

@@ -450,6 +450,7 @@ type Escape =
   | end_and_begin
   | abandon_and_begin
   | abandon_and_run_a_pass
+  | replace_the_map
 
 fn make_escape(edit map: Counts, escape: Escape) {
   depth = map.path().size
@@ -472,10 +473,11 @@ fn make_escape(edit map: Counts, escape: Escape) {
       map.abandon_pass()
       _ = map.run_pass(_ => {})
     }
+    :replace_the_map => map = Counts.new()
   }
 
   // This goes back to the same depth, so that the depth alone doesn't show what happened.
-  if escape is :end_and_begin | :abandon_and_begin {
+  if escape is :end_and_begin | :abandon_and_begin | :replace_the_map {
     map.begin_pass()
     for _ in 0..depth { map.enter_next() }
   }

@@ -36,6 +36,7 @@ spec fn count_is_sound<K: Key + Copy + Owned, S: Owned>(
   scope: OpenScope<K, S>,
 ) -> Bool {
   scope.entered.size == scope.children_entered
+    and scope.next_nth <= scope.children_entered
     and scope.entered.all_distinct(step => step)
     and every step in scope.entered {
       scopes.child_of(scope.id, step) is some(child) and is_visited(scopes, pass, child)
@@ -99,6 +100,18 @@ spec fn missed_scopes_are_sound<K: Key + Copy + Owned, S: Owned>(
     }
 }
 
+// These scopes exist and none is inside another, so removing one leaves the rest.
+spec fn are_apart<K: Key + Copy + Owned, S: Owned>(
+  scopes: Tree<K, S>,
+  ids: [ScopeId<K, S>],
+) -> Bool {
+  every id in ids {
+    scopes.has(id) and every other in ids {
+      other == id or not scopes.path_of(other).is_prefix_of(scopes.path_of(id))
+    }
+  }
+}
+
 // The path is at or below one of these scopes that has no grace left.
 spec fn is_doomed<K: Key + Copy + Owned, S: Owned>(
   scopes: Tree<K, S>,
@@ -151,6 +164,26 @@ proof fn prefix_was_visited<K: Key + Copy + Owned, S: Owned>(
   claim if map.was_visited(path) { map.was_visited(path[..size]) }
 
   if size < path.size { prefix_was_visited(map, path[..path.size - 1], size) }
+}
+
+proof fn missed_are_apart<K: Key + Copy + Owned, S: Owned>(
+  map: VisitedMap<K, S>,
+  missed: [ScopeId<K, S>],
+) {
+  require every id in missed { map.tree.has(id) and map.is_missed(map.tree.path_of(id)) }
+
+  claim are_apart(map.tree, missed)
+
+  prove every id in missed {
+    every other in missed {
+      other == id or not map.tree.path_of(other).is_prefix_of(map.tree.path_of(id))
+    }
+  } by {
+    spec inner = map.tree.path_of(id)
+    spec outer = map.tree.path_of(other)
+    prove map.tree.locate(inner) == id and map.tree.locate(outer) == other
+    if outer.size < inner.size { prefix_was_visited(map, inner[..inner.size - 1], outer.size) }
+  }
 }
 
 // No scope on the way to a skipped entry counts as missed.
