@@ -1,6 +1,8 @@
 // Laws about several calls, and about `get` and `state`, which can't have claims of their own since
 // they return places. This file is only here for its proofs, and callers can't import it.
 
+part laws/bodies
+
 import ./visited { Lapsed, Step, VisitedMap }
 
 type Counts = VisitedMap<Text, Int>

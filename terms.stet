@@ -14,6 +14,11 @@ pub spec fn VisitedMap.current_path(self) -> [Step<K>] {
   if @open.last() is some(scope) { @tree.path_of(scope.id) } else { [] }
 }
 
+// No other pass has begun.
+internal spec fn VisitedMap.is_in_same_pass(self, before: VisitedMap<K, S>) -> Bool {
+  @pass == before.pass
+}
+
 // The same pass is open, and no other body has begun or ended in it.
 internal spec fn VisitedMap.is_in_same_body(self, before: VisitedMap<K, S>) -> Bool {
   @is_in_pass() and @pass == before.pass and @held == before.held
@@ -53,7 +58,11 @@ spec fn VisitedMap.has_only_set(
 }
 
 // The scope is now visited, with no misses and the grace that it had. No other scope has changed.
-spec fn VisitedMap.has_only_visited(self, before: VisitedMap<K, S>, path: [Step<K>]) -> Bool {
+internal spec fn VisitedMap.has_only_visited(
+  self,
+  before: VisitedMap<K, S>,
+  path: [Step<K>],
+) -> Bool {
   grace = before.visits_at(path)?.grace else 0
   @has_only_set(before, path, Visits { last_pass: @pass, keeps_contents: false, missed: 0, grace })
 }
@@ -70,6 +79,31 @@ spec fn VisitedMap.has_only_skipped(self, before: VisitedMap<K, S>, path: [Step<
       missed: 0,
       grace,
     })
+}
+
+// The scopes that were open inside `outer` now keep their contents, and nothing else has changed.
+internal spec fn VisitedMap.has_only_kept(
+  self,
+  before: VisitedMap<K, S>,
+  outer: [Step<K>],
+) -> Bool {
+  @has_same_states(before) and every path: List<Step<K>> {
+    if path.size > outer.size and path.is_prefix_of(before.current_path()) {
+      before.visits_at(path) is some(visits)
+        and @visits_at(path) == Visits { ..visits, keeps_contents: true }
+    } else {
+      @visits_at(path) == before.visits_at(path)
+    }
+  }
+}
+
+// The same pass is back at the depth that it was at, unless a body has abandoned it and failed.
+spec fn VisitedMap.is_back_from_body(self, before: VisitedMap<K, S>, has_failed: Bool) -> Bool {
+  if @is_in_pass() {
+    @is_in_same_body(before) and @open.size == before.open.size
+  } else {
+    has_failed and @pass == before.pass
+  }
 }
 
 // The pass went into this scope's parent and didn't keep its contents, but hasn't visited the
@@ -97,11 +131,35 @@ pub spec fn VisitedMap.is_skipped_over(self, skipped: [Step<K>], path: [Step<K>]
 }
 
 // This scope, or one around it, is missed and has no grace left.
-spec fn VisitedMap.is_lapsing(self, path: [Step<K>]) -> Bool {
+internal spec fn VisitedMap.is_lapsing(self, path: [Step<K>]) -> Bool {
   any outer: List<Step<K>> {
     outer.is_prefix_of(path)
       and @is_missed(outer)
       and @visits_at(outer) is some(visits)
       and visits.missed >= visits.grace
   }
+}
+
+// Exactly the scopes that were lapsing are gone, and their entries are in `lapsed`. Each scope that
+// was missed and stays has used up one pass of its grace.
+internal spec fn VisitedMap.has_ended_pass(
+  self,
+  before: VisitedMap<K, S>,
+  lapsed: [Lapsed<K, S>],
+) -> Bool {
+  @tree.accounts_for(before.tree, lapsed)
+    and (every path: List<Step<K>> {
+      if before.is_lapsing(path) {
+        @state_at(path) is none
+      } else {
+        identical(@state_at(path), before.state_at(path))
+      }
+    })
+    and every path: List<Step<K>> {
+      if before.visits_at(path) is some(visits) and not before.is_lapsing(path) {
+        @visits_at(path) == Visits { ..visits, missed: visits.missed + Int(before.is_missed(path)) }
+      } else {
+        @visits_at(path) is none
+      }
+    }
 }

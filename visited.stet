@@ -140,7 +140,7 @@ pub fn VisitedMap.leave(edit self) {
   claim never panics
   claim terminates
   claim identical(@tree, old @tree) and @pass == old @pass
-  claim @current_path() == inner[..inner.size - 1]
+  claim @current_path() == inner[..inner.size - 1] and @open.size == old @open.size - 1
 
   scope = @open.pop() else panic("a pass is open")
   note_missed(@tree, @pass, scope, edit @missed)
@@ -243,25 +243,9 @@ pub fn VisitedMap.end_pass(edit self) -> List<Lapsed<K, S>> {
 
   claim never panics
   claim terminates
-  claim @tree.accounts_for(before.tree, result) and not @is_in_pass()
-  claim every path: List<Step<K>> {
-    if before.is_lapsing(path) {
-      @state_at(path) is none
-    } else {
-      identical(@state_at(path), before.state_at(path))
-    }
-  }
+  claim @has_ended_pass(before, result) and not @is_in_pass()
 
-  // Each scope that was missed and stays has used up one pass of its grace.
-  claim every path: List<Step<K>> {
-    if before.visits_at(path) is some(visits) and not before.is_lapsing(path) {
-      @visits_at(path) == Visits { ..visits, missed: visits.missed + Int(before.is_missed(path)) }
-    } else {
-      @visits_at(path) is none
-    }
-  }
-
-  // Whatever those rules say, nothing is lost that the pass visited, or that's in a scope it
+  // Whatever that rule says, nothing is lost that the pass visited, or that's in a scope it
   // skipped.
   claim every path: List<Step<K>> {
     if before.was_visited(path) { identical(@state_at(path), before.state_at(path)) }
@@ -312,6 +296,8 @@ pub fn VisitedMap.run_pass<K: Key + Copy + Owned, S: Owned, E>(
 ) -> List<Lapsed<K, S>> fails E {
   require not @is_in_pass()
 
+  claim not @is_in_pass() and @pass == old @pass + 1
+
   @begin_pass()
   @run_held(body) catch failure {
     if @is_in_pass() { @abandon_pass() }
@@ -331,6 +317,11 @@ pub fn VisitedMap.scope<K: Key + Copy + Owned, S: Owned, R: Owned, E>(
 ) -> R fails DuplicateKey<K> | E {
   require @is_in_pass()
 
+  spec inner = (old self).current_path() + [:key(old key)]
+
+  claim @is_back_from_body(old self, has_failed: fails)
+  claim if (old self).was_visited(inner) { fails and identical(self, old self) }
+
   @enter(key)
   @run_and_leave(body)
 }
@@ -341,6 +332,8 @@ pub fn VisitedMap.next_scope<K: Key + Copy + Owned, S: Owned, R: Owned, E>(
   body: fn(edit VisitedMap<K, S>) -> R fails E,
 ) -> R fails E {
   require @is_in_pass()
+
+  claim @is_back_from_body(old self, has_failed: fails)
 
   @enter_next()
   @run_and_leave(body)
@@ -402,21 +395,43 @@ fn VisitedMap.run_and_leave<K: Key + Copy + Owned, S: Owned, R: Owned, E>(
   edit self,
   body: fn(edit VisitedMap<K, S>) -> R fails E,
 ) -> R fails E {
+  proved require max(@held, 1) < @open.size
+
+  claim @pass == old @pass
+  claim if @is_in_pass() { @held == old @held and @open.size == old @open.size - 1 } else { fails }
+
   depth = @open.size
   answer = @run_held(body) catch failure {
-    // The body may have failed inside scopes that it entered by hand.
-    while @open.size >= depth {
-      decreases @open.size
-
-      @keep_contents()
-      @leave()
-    }
-
+    // The body may have failed inside scopes that it entered by hand, or have abandoned the pass.
+    if @is_in_pass() { @keep_and_leave(depth) }
     fail failure
   }
 
   @leave()
   answer
+}
+
+// Leaves the open scope at this depth, where the root's is 1, and those that are open inside it.
+// Each keeps its contents.
+fn VisitedMap.keep_and_leave(edit self, depth: Size) {
+  proved require max(@held, 1) < depth <= @open.size
+
+  spec stopped_at = (old self).current_path()
+
+  claim never panics
+  claim terminates
+  claim @is_in_same_body(old self) and @open.size == depth - 1
+  claim @current_path() == stopped_at[..depth - 2]
+  claim @has_only_kept(old self, @current_path())
+
+  while @open.size >= depth {
+    invariant @is_in_same_body(old self) and @open.size >= depth - 1
+    invariant @current_path().is_prefix_of(stopped_at) and @has_only_kept(old self, @current_path())
+    decreases @open.size
+
+    @keep_contents()
+    @leave()
+  }
 }
 
 // Runs `body`, and panics unless it stays inside the current scope and the current pass. Only a
@@ -425,6 +440,11 @@ fn VisitedMap.run_held<K: Key + Copy + Owned, S: Owned, R: Owned, E>(
   edit self,
   body: fn(edit VisitedMap<K, S>) -> R fails E,
 ) -> R fails E {
+  proved require @is_in_pass()
+
+  claim @pass == old @pass and if succeeds { @open.size == old @open.size }
+  claim if @is_in_pass() { @held == old @held and @open.size >= old @open.size }
+
   pass = @pass
   depth = @open.size
   outer = replace(edit @held, depth)
@@ -442,6 +462,8 @@ fn VisitedMap.run_held<K: Key + Copy + Owned, S: Owned, R: Owned, E>(
 // Goes back to holding what was held before a body ran at this depth, in this pass.
 fn VisitedMap.release(edit self, pass: Int, depth: Size, outer: Size) {
   proved require outer <= depth
+
+  claim identical(self, VisitedMap { ..old self, held: if @is_in_pass() { outer } else { 0 } })
 
   if @pass != pass { panic("a body can't begin another pass") }
   if not @is_in_pass() { return }

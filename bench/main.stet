@@ -9,9 +9,11 @@ const frame_count = 100
 
 type Counts = VisitedMap<Int, Int>
 
+fn count_visit(edit map: Counts) { map.state(() => 0) += 1 }
+
 fn visit(edit map: Counts, key: Int) {
   map.enter(key)
-  map.state(() => 0) += 1
+  count_visit(edit map)
 }
 
 fn draw_panels(edit map: Counts, rows: [Int]) {
@@ -23,6 +25,15 @@ fn draw_panels(edit map: Counts, rows: [Int]) {
     }
 
     map.leave()
+  }
+}
+
+fn draw_panels_by_scope(edit map: Counts) {
+  for panel in 0..panel_count {
+    map.scope(panel, (edit rows) => {
+      count_visit(edit rows)
+      for row in 0..row_count { rows.scope(row, count_visit) }
+    })
   }
 }
 
@@ -53,6 +64,7 @@ fn time_frames<E>(name: Str, draw: fn(edit Counts, Int) fails E) {
 
 fn main() {
   time_frames("unchanged", (edit map, _) => draw_panels(edit map, rows_from(0)))
+  time_frames("unchanged, by scope", (edit map, _) => draw_panels_by_scope(edit map))
 
   var rng = random.new(1), rows = rows_from(0)
   time_frames("shuffled", (edit map, _) => {

@@ -154,7 +154,7 @@ spec fn has_expired<K: Key + Copy + Owned, S: Owned>(
     }
 }
 
-proof fn prefix_was_visited<K: Key + Copy + Owned, S: Owned>(
+internal proof fn prefix_was_visited<K: Key + Copy + Owned, S: Owned>(
   map: VisitedMap<K, S>,
   path: [Step<K>],
   size: Int,
