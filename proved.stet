@@ -1,7 +1,7 @@
 // Laws about several calls, and about `get` and `state`, which can't have claims of their own since
 // they return places. This file is only here for its proofs, and callers can't import it.
 
-part laws/bodies
+part laws/bodies, laws/grace
 
 import ./visited { Lapsed, Step, VisitedMap }
 
@@ -65,7 +65,13 @@ spec fn is_visited_by(map: Counts, call: Call, path: [Step<Text>]) -> Bool {
 // A key that's refused is passed over.
 fn make_call(edit map: Counts, call: Call) {
   claim map.is_in_same_body(old map)
-  claim loses_nothing(map, old map)
+  claim loses_nothing(map, old map) and spares_unvisited(map, old map)
+  claim every path: Route {
+    if (old map).was_visited(path) and not path.is_prefix_of((old map).current_path()) {
+      map.visits_at(path) == (old map).visits_at(path) and not path.is_prefix_of(map.current_path())
+    }
+  }
+
   claim every path: Route {
     map.was_visited(path) == ((old map).was_visited(path) or is_visited_by(old map, call, path))
   }
@@ -102,6 +108,15 @@ spec fn loses_nothing(map: Counts, before: Counts) -> Bool {
     }
 }
 
+// A scope that the pass hasn't visited is as it was.
+spec fn spares_unvisited(map: Counts, before: Counts) -> Bool {
+  every path: Route {
+    if not map.was_visited(path) {
+      map.visits_at(path) == before.visits_at(path) and map.state_at(path) == before.state_at(path)
+    }
+  }
+}
+
 // Calls are in order if each `leave` matches an earlier `enter`. This passes over any that doesn't.
 fn make_calls_in_order(edit map: Counts, calls: [Call]) {
   require map.is_in_pass()
@@ -109,10 +124,12 @@ fn make_calls_in_order(edit map: Counts, calls: [Call]) {
   claim never panics
   claim terminates
   claim stays_inside(map, old map) and loses_nothing(map, old map)
+  claim spares_unvisited(map, old map)
 
   depth = map.path().size
   for call in calls {
     invariant stays_inside(map, old map) and loses_nothing(map, old map)
+    invariant spares_unvisited(map, old map)
 
     if call is not :leave or map.path().size > depth { make_call(edit map, call) }
   }
@@ -125,12 +142,14 @@ fn make_balanced_calls(edit map: Counts, calls: [Call]) {
   claim never panics
   claim terminates
   claim map.is_in_same_body(old map) and loses_nothing(map, old map)
+  claim spares_unvisited(map, old map)
   claim map.current_path() == (old map).current_path()
 
   depth = map.path().size
   make_calls_in_order(edit map, calls)
   while map.path().size > depth {
     invariant stays_inside(map, old map) and loses_nothing(map, old map)
+    invariant spares_unvisited(map, old map)
     decreases map.current_path().size
 
     map.leave()

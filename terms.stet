@@ -87,7 +87,7 @@ internal spec fn VisitedMap.has_only_kept(
   before: VisitedMap<K, S>,
   outer: [Step<K>],
 ) -> Bool {
-  @has_same_states(before) and every path: List<Step<K>> {
+  @has_same_states(before) and @pass == before.pass and every path: List<Step<K>> {
     if path.size > outer.size and path.is_prefix_of(before.current_path()) {
       before.visits_at(path) is some(visits)
         and @visits_at(path) == Visits { ..visits, keeps_contents: true }
@@ -108,7 +108,7 @@ spec fn VisitedMap.is_back_from_body(self, before: VisitedMap<K, S>, has_failed:
 
 // The pass went into this scope's parent and didn't keep its contents, but hasn't visited the
 // scope.
-spec fn VisitedMap.is_missed(self, path: [Step<K>]) -> Bool {
+internal spec fn VisitedMap.is_missed(self, path: [Step<K>]) -> Bool {
   path.size > 0
     and @visits_at(path) is not none
     and not @was_visited(path)

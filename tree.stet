@@ -177,6 +177,13 @@ pub fn Tree.child_or_insert(
     }
   }
 
+  claim every id: ScopeId<K, S> {
+    every other: Step<K> {
+      (id == parent and other == step)
+        or (@child_of(id, other) == before.child_of(id, other) and @child_of(id, other) != result)
+    }
+  }
+
   children = @scopes.at(parent).children
   if guess < children.size and children.key_at(guess) == step { return @child_at(parent, guess) }
   if @child(parent, step) is some(child) { return child }

@@ -59,6 +59,7 @@ pub type VisitedMap<K: Key + Copy + Owned, S: Owned> {
 }
   claim @held <= @open.size
   claim visits_are_sound(@tree, @pass)
+  claim misses_are_sound(@tree, @pass)
   claim open_scopes_are_sound(@tree, @pass, @open)
   claim every scope in @open { count_is_sound(@tree, @pass, scope) }
   claim every scope in @open { numbers_are_sound(@tree, @pass, scope) }
@@ -69,6 +70,7 @@ pub fn VisitedMap.new() -> VisitedMap<K, S> {
   claim terminates
   claim not result.is_in_pass()
   claim every path: List<Step<K>> { result.state_at(path) is none }
+  claim every path: List<Step<K>> { path.size == 0 or result.visits_at(path) is none }
 
   VisitedMap { tree: Tree.new() }
 }
@@ -85,7 +87,7 @@ pub fn VisitedMap.begin_pass(edit self) {
 
   claim never panics except [out_of_pass_numbers]
   claim terminates
-  claim @has_same_states(old self) and @current_path().size == 0
+  claim @has_same_states(old self) and @open.size == 1 and @current_path().size == 0
   claim every path: List<Step<K>> { @was_visited(path) == (path.size == 0) }
   claim @has_only_visited(old self, [])
 
@@ -375,18 +377,23 @@ fn VisitedMap.enter_step(edit self, step: Step<K>) -> Bool {
     identical(self, old self)
   }
 
+  proof count_is_small(@tree, @pass, @open[@open.size - 1])
   child = @tree.child_or_insert(@current().id, step, guess: @current().children_entered)
   visits = @tree.visits(child)
   if visits.last_pass == @pass { return false }
   @tree.set_visits(child, visits.renewed(@pass))
   proof counts_survive_a_visit(old @tree, @tree, @pass, @open, step, child)
-
-  // The counts can't overflow, since they're limited by how many children there are.
-  proof pigeonhole(@current().entered, counted => counted, @tree.children(@current().id).keys())
+  proof only_one_child_is_visited(old @tree, @tree, @pass, @open[@open.size - 1].id, step, child)
   if step is :nth(_) { @current().next_nth += 1 }
   @current().children_entered += 1
   @current().entered = proof_only(@current().entered + [step])
   prove count_is_sound(@tree, @pass, @open[@open.size - 1])
+  prove every depth in 0..@open.size - 1 {
+    @open[depth].id != @open[@open.size - 1].id and numbers_are_sound(@tree, @pass, @open[depth])
+  }
+
+  prove numbers_are_sound(@tree, @pass, @open[@open.size - 1])
+  prove every other: Step<K> { not has_visited_child(@tree, @pass, child, other) }
   @open.push(OpenScope { id: child })
   true
 }

@@ -10,6 +10,15 @@ spec fn is_visited<K: Key + Copy + Owned, S: Owned>(
   scopes.visits_of(id) is some(visits) and visits.last_pass == pass
 }
 
+spec fn has_visited_child<K: Key + Copy + Owned, S: Owned>(
+  scopes: Tree<K, S>,
+  pass: Int,
+  id: ScopeId<K, S>,
+  step: Step<K>,
+) -> Bool {
+  scopes.child_of(id, step) is some(child) and is_visited(scopes, pass, child)
+}
+
 spec fn is_open<K: Key + Copy + Owned, S: Owned>(
   open: [OpenScope<K, S>],
   id: ScopeId<K, S>,
@@ -26,6 +35,13 @@ spec fn visits_are_sound<K: Key + Copy + Owned, S: Owned>(scopes: Tree<K, S>, pa
           is_visited(scopes, pass, parent)
         }
     }
+  }
+}
+
+// A scope that the latest pass has visited has no misses.
+spec fn misses_are_sound<K: Key + Copy + Owned, S: Owned>(scopes: Tree<K, S>, pass: Int) -> Bool {
+  every id: ScopeId<K, S> {
+    if scopes.visits_of(id) is some(visits) and visits.last_pass == pass { visits.missed == 0 }
   }
 }
 
@@ -50,8 +66,7 @@ spec fn numbers_are_sound<K: Key + Copy + Owned, S: Owned>(
   scope: OpenScope<K, S>,
 ) -> Bool {
   every number: Size {
-    (scopes.child_of(scope.id, :nth(number)) is some(child) and is_visited(scopes, pass, child))
-      == (number < scope.next_nth)
+    has_visited_child(scopes, pass, scope.id, :nth(number)) == (number < scope.next_nth)
   }
 }
 
@@ -206,7 +221,9 @@ proof fn missed_is_off_the_way<K: Key + Copy + Owned, S: Owned>(
   }
 }
 
-proof fn spares_visited_and_skipped<K: Key + Copy + Owned, S: Owned>(map: VisitedMap<K, S>) {
+internal proof fn spares_visited_and_skipped<K: Key + Copy + Owned, S: Owned>(
+  map: VisitedMap<K, S>,
+) {
   claim every path: List<Step<K>> {
     if map.was_visited(path) { not map.is_lapsing(path) }
   } by {
@@ -228,6 +245,19 @@ proof fn spares_visited_and_skipped<K: Key + Copy + Owned, S: Owned>(map: Visite
       missed_is_off_the_way(map, outer, skipped, path)
     }
   }
+}
+
+// This is why a scope's counts can't overflow.
+proof fn count_is_small<K: Key + Copy + Owned, S: Owned>(
+  scopes: Tree<K, S>,
+  pass: Int,
+  scope: OpenScope<K, S>,
+) {
+  require scopes.has(scope.id) and count_is_sound(scopes, pass, scope)
+
+  claim scope.children_entered <= scopes.children(scope.id).size
+
+  pigeonhole(scope.entered, step => step, scopes.children(scope.id).keys())
 }
 
 proof fn counts_survive_a_visit<K: Key + Copy + Owned, S: Owned>(
@@ -253,4 +283,30 @@ proof fn counts_survive_a_visit<K: Key + Copy + Owned, S: Owned>(
 
   claim every scope in open { count_is_sound(after, pass, scope) }
   claim not open[open.size - 1].entered.has(step)
+}
+
+proof fn only_one_child_is_visited<K: Key + Copy + Owned, S: Owned>(
+  before: Tree<K, S>,
+  after: Tree<K, S>,
+  pass: Int,
+  parent: ScopeId<K, S>,
+  step: Step<K>,
+  child: ScopeId<K, S>,
+) {
+  require after.child_of(parent, step) == child and is_visited(after, pass, child)
+  require every id: ScopeId<K, S> { id == child or after.visits_of(id) == before.visits_of(id) }
+  require every id: ScopeId<K, S> {
+    every other: Step<K> {
+      (id == parent and other == step)
+        or (after.child_of(id, other) == before.child_of(id, other)
+          and after.child_of(id, other) != child)
+    }
+  }
+
+  claim every id: ScopeId<K, S> {
+    every other: Step<K> {
+      has_visited_child(after, pass, id, other)
+        == (has_visited_child(before, pass, id, other) or (id == parent and other == step))
+    }
+  }
 }
