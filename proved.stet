@@ -43,6 +43,43 @@ pub fn ask_for_state(edit map: Counts, fresh: Int) -> Int {
   map.state(() => fresh)
 }
 
+// If `make` fails, `state` fails and changes nothing. It isn't called if there's a state already.
+pub fn fail_to_make_state(edit map: Counts) -> Int {
+  require map.is_in_pass()
+
+  claim never panics
+  claim fails == ((old map).state_at((old map).current_path()) is none)
+  claim identical(map, old map)
+
+  map.state(() => fail GaveUp {})
+}
+
+// No two entries share a state, so editing the one that `state` or `get` lends changes no other.
+// Nor does it count as a visit.
+pub fn edit_current_state(edit map: Counts, value: Int) {
+  claim has_only_stored(map, old map, (old map).current_path(), value)
+
+  map.state(() => 0) = value
+}
+
+pub fn edit_state_at(edit map: Counts, path: Route, value: Int) {
+  claim if (old map).state_at(path) is none {
+    identical(map, old map)
+  } else {
+    has_only_stored(map, old map, path, value)
+  }
+
+  if edit map.get(path) is some(state) { state = value }
+}
+
+spec fn has_only_stored(map: Counts, before: Counts, changed: [Step<Text>], value: Int) -> Bool {
+  map.state_at(changed) == value
+    and (every path: Route {
+      path == changed or map.state_at(path) == before.state_at(path)
+    })
+    and every path: Route { map.visits_at(path) == before.visits_at(path) }
+}
+
 pub type Call =
   | enter(Text)
   | enter_next

@@ -106,6 +106,7 @@ pub fn VisitedMap.enter(edit self, take key: K) fails DuplicateKey<K> {
   claim never panics
   claim terminates
   claim fails == (old self).was_visited(inner)
+  claim if fails DuplicateKey { path } { path == inner }
   claim @has_same_states(old self) and @pass == old @pass
   claim if succeeds {
     @current_path() == inner and @has_only_visited(old self, inner)
@@ -186,6 +187,7 @@ pub fn VisitedMap.skip(edit self, take key: K) fails DuplicateKey<K> {
   claim never panics
   claim terminates
   claim fails == (old self).was_visited(inner)
+  claim if fails DuplicateKey { path } { path == inner }
   claim if succeeds { @has_only_skipped(old self, inner) } else { identical(self, old self) }
 
   @enter(key)
@@ -322,7 +324,9 @@ pub fn VisitedMap.scope<K: Key + Copy + Owned, S: Owned, R: Owned, E>(
   spec inner = (old self).current_path() + [:key(old key)]
 
   claim @is_back_from_body(old self, has_failed: fails)
-  claim if (old self).was_visited(inner) { fails and identical(self, old self) }
+  claim if (old self).was_visited(inner) {
+    fails DuplicateKey { path } and path == inner and identical(self, old self)
+  }
 
   @enter(key)
   @run_and_leave(body)
@@ -350,6 +354,7 @@ pub fn VisitedMap.clear(edit self) -> List<Lapsed<K, S>> {
   claim terminates
   claim @tree.accounts_for(old @tree, result)
   claim every path: List<Step<K>> { @state_at(path) is none }
+  claim every path: List<Step<K>> { path.size == 0 or @visits_at(path) is none }
 
   var lapsed = List<Lapsed<K, S>>()
   @tree.remove(@tree.root, edit lapsed)
