@@ -129,11 +129,7 @@ fn make_call(edit map: Counts, call: Call) {
 fn make_calls(edit map: Counts, calls: [Call]) {
   claim loses_nothing(map, old map)
 
-  for call in calls {
-    invariant loses_nothing(map, old map)
-
-    make_call(edit map, call)
-  }
+  for call in calls { make_call(edit map, call) }
 }
 
 spec fn loses_nothing(map: Counts, before: Counts) -> Bool {
@@ -186,7 +182,6 @@ fn make_balanced_calls(edit map: Counts, calls: [Call]) {
   make_calls_in_order(edit map, calls)
   while map.path().size > depth {
     invariant stays_inside(map, old map) and loses_nothing(map, old map)
-    invariant spares_unvisited(map, old map)
     decreases map.current_path().size
 
     map.leave()
@@ -208,8 +203,6 @@ pub fn use_in_order(passes: [Pass]) {
 
   var map = Counts.new()
   for pass in passes {
-    invariant not map.is_in_pass()
-
     map.begin_pass()
     if pass.is_abandoned {
       make_calls_in_order(edit map, pass.calls)
@@ -263,11 +256,6 @@ pub fn is_numbered_in_order(edit map: Counts, outer: Route, calls: [Call]) -> Bo
     prove if here == outer { map.next_number() == count } by {
       prove not map.was_visited(here + [:nth(map.next_number())])
       prove not map.was_visited(outer + [:nth(count)])
-    }
-
-    prove every number: Size {
-      is_visited_by(map, call, outer + [:nth(number)])
-        == (call is :enter_next | :skip_next and here == outer and number == count)
     }
 
     if call is :enter_next | :skip_next and here == outer { count += 1 }

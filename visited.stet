@@ -437,7 +437,6 @@ fn VisitedMap.keep_and_leave(edit self, depth: Size) {
   claim @has_only_kept(old self, @current_path())
 
   while @open.size >= depth {
-    invariant @is_in_same_body(old self) and @open.size >= depth - 1
     invariant @current_path().is_prefix_of(stopped_at) and @has_only_kept(old self, @current_path())
     decreases @open.size
 

@@ -84,7 +84,6 @@ pub fn stay_away(edit map: Counts, path: Route, grace: Size, passes: [Pass]) -> 
   spec parent = path[..path.size - 1]
   spec var absence = Absence {}
   for pass in passes {
-    invariant not map.is_in_pass() and absence.misses >= 0
     invariant if is_waiting(old map, old map, path, grace, 0) {
       has_aged(map, old map, path, grace, absence)
     }

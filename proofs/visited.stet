@@ -196,7 +196,6 @@ proof fn missed_are_apart<K: Key + Copy + Owned, S: Owned>(
   } by {
     spec inner = map.tree.path_of(id)
     spec outer = map.tree.path_of(other)
-    prove map.tree.locate(inner) == id and map.tree.locate(outer) == other
     if outer.size < inner.size { prefix_was_visited(map, inner[..inner.size - 1], outer.size) }
   }
 }
