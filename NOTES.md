@@ -8,6 +8,8 @@
   are still handed back one day, and a scope that it visited starts its grace period afresh.
 - **How is a repeated key reported?** Here the second use fails at once, and enters nothing. The
   caller may catch that and go on with the pass.
+- **May a body abandon its pass?** Here it may, if it then fails. One that abandons the pass and
+  returns panics, since its callers would go on as if the pass were open.
 
 ## Rules that must always hold
 1. An entry that I visit in every pass keeps its state, however I reorder its keyed siblings.
@@ -17,6 +19,10 @@
 5. A pass that I abandon expires nothing, and uses up nobody's grace.
 6. What's inside a scope that I skip is kept.
 7. A scope that I stop visiting lapses when its grace period is over, no sooner and no later.
+8. Scopes without keys are numbered from 0 in each pass, one by one, whatever their keyed siblings do.
+9. If a body fails and I catch that, I lose nothing that it hadn't reached.
+10. Calls that I make in order return. One that's out of order panics, and so does a body that gets
+    out of its scope or its pass.
 
 ## Other rules
 - A scope that was never asked for a state isn't handed back when it lapses, though its contents are.
@@ -25,5 +31,8 @@
 - A key that returns after its scope has lapsed starts afresh, with no state and no grace.
 - A negative grace panics.
 - If `make` fails, `state` passes the failure on, and the scope stays open with no state.
+- A body mustn't swap the map for another. That panics, unless the other was in a body at the same
+  depth, and has begun as many passes.
+- A copy of the map that's made inside a body can't leave that body's scope. It can abandon the pass.
 - Dropping the map drops its states without handing them back.
 - Only Stet programs can call the package, since it's generic.

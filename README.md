@@ -85,21 +85,38 @@ all were replaced. Skipping their 1,000 parents took 0.03 ms.
 
 ## What's proved
 
-These are proved of `begin_pass`, `enter`, `leave`, `end_pass` and the other calls that don't run a
-body, for Text keys and Int states, and for calls that return.
+These are proved for Text keys and Int states. Each call's own claims are in
+[visited.stet](visited.stet), and the laws about several calls are in [proved.stet](proved.stet) and
+[laws/](laws).
 
 - An entry that a pass visits keeps its state, whichever other scopes the pass enters and in
-  whatever order.
-- A key is refused exactly when the pass has already used it in that scope, and the refusal changes
-  nothing.
+  whatever order. Editing one entry's state changes no other.
+- A key is refused exactly when the pass has already used it in that scope. The refusal has that
+  scope's path with the key added, and changes nothing.
+- Each pass numbers a scope's children without keys from 0, one by one, whatever keyed siblings come
+  among them.
 - Ending a pass removes exactly the entries that lapse by the rule above. It never removes one that
   the pass visited, or that's inside a scope that it skipped.
 - `end_pass` and `clear` return each entry that they remove just once, with its path and state, and
-  children before parents. No other call removes a state.
+  children before parents. The other calls by hand remove no state.
 - An abandoned pass expires nothing and uses up no grace.
+- A scope with a grace of g keeps all of its states through g misses and loses them at the next,
+  with any number of abandoned passes among those. It only goes sooner if a scope around it lapses.
+- `scope` and `next_scope` enter and leave as the calls by hand do. If the body fails, the scopes
+  that it was still in keep their contents, from its own scope inward, and no other scope is changed
+  on that account.
+- `run_pass` ends the pass as `end_pass` does if the body returns, and expires nothing if it fails.
+- Calls that are in order end, and don't panic, unless a map begins more than 2^63 - 1 passes.
 
-`run_pass`, `scope` and `next_scope` are only tested, as are the numbering of scopes without keys,
-the path in a `DuplicateKey`, and `path_text`. That a pass never gives out one number twice in a
-scope is checked on every call, and so is the order of calls. It isn't proved that nothing else
-panics. The tests also compare the map with a plain model over random passes, and try scopes that
-are 100,000 deep and 50,000 wide.
+**Where the proofs stop.** The laws about `run_pass`, `scope` and `next_scope` cover a body that
+makes any calls by hand that are in order, and then returns, fails, or abandons the pass and fails.
+Bodies that run other bodies are only tested. No proof covers running out of memory, or what your
+own body or `make` does besides calling the map.
+
+**Checked on every call.** The order of calls, that a body stays in its scope and its pass, and that
+a grace isn't negative. That these checks stop a misuse is only tested.
+
+**Only tested.** `path_text`, the text of a `DuplicateKey`, and that a body's result or failure
+reaches its caller unchanged. The tests also compare the map with a plain model over random passes,
+which mix calls by hand with nested bodies that fail partway. And they try scopes that are 100,000
+deep and 50,000 wide, record keys, and states that can't be copied.

@@ -520,6 +520,19 @@ test "a body that leaves a scope open, or abandons the pass, panics unless it fa
   }))
 }
 
+test "a copy that's made inside a body can abandon its pass and carry on by itself" {
+  var map = Counts.new()
+  map.begin_pass()
+  var snapshot = map.scope("a", (edit inner) => {
+    _ = inner.state(() => 1)
+    copy inner
+  })
+
+  snapshot.abandon_pass()
+  expect flat_pass(edit snapshot, []) == "/a=1"
+  expect finish(edit map) == "" and map.get([:key("a")]) == 1
+}
+
 test "scopes can nest far deeper than the stack would allow" {
   depth = 100_000
   var map = VisitedMap<Int, Int>.new()
