@@ -74,7 +74,7 @@ pub fn Tree.new() -> Tree<K, S> {
 pub fn Tree.state(self, id: ScopeId<K, S>) -> edit S? { try @scopes.at(id).state }
 
 pub fn Tree.set_state(edit self, id: ScopeId<K, S>, take state: S) {
-  proved require @has(id)
+  require @scopes.has(id)
 
   claim never panics
   claim @has_same_shape(old self)
@@ -89,7 +89,7 @@ pub fn Tree.set_state(edit self, id: ScopeId<K, S>, take state: S) {
 }
 
 pub fn Tree.visits(self, id: ScopeId<K, S>) -> Visits {
-  proved require @has(id)
+  require @scopes.has(id)
 
   claim never panics
   claim @visits_of(id) == result
@@ -98,7 +98,7 @@ pub fn Tree.visits(self, id: ScopeId<K, S>) -> Visits {
 }
 
 pub fn Tree.set_visits(edit self, id: ScopeId<K, S>, visits: Visits) {
-  proved require @has(id)
+  require @scopes.has(id)
 
   claim never panics
   claim @has_same_shape(old self) and @has_same_states(old self)
@@ -150,7 +150,7 @@ pub fn Tree.child_or_insert(
   step: Step<K>,
   guess: Size,
 ) -> ScopeId<K, S> {
-  proved require @has(parent)
+  require @scopes.has(parent)
 
   spec before = old self
 
