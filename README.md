@@ -119,4 +119,5 @@ a grace isn't negative. That these checks stop a misuse is only tested.
 **Only tested.** `path_text`, the text of a `DuplicateKey`, and that a body's result or failure
 reaches its caller unchanged. The tests also compare the map with a plain model over random passes,
 which mix calls by hand with nested bodies that fail partway. And they try scopes that are 100,000
-deep and 50,000 wide, record keys, and states that can't be copied.
+deep and 50,000 wide, record keys, and states that can't be copied. A script runs the example above
+in a program of its own, and proves a claim there that rests on this package's.

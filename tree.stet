@@ -372,7 +372,10 @@ pub spec fn Tree.path_of(self, id: ScopeId<K, S>) -> [Step<K>] {
 
 // The one scope that has this path, if there is one.
 pub spec fn Tree.locate(self, path: [Step<K>]) -> ScopeId<K, S>? {
-  claim every id: ScopeId<K, S> { (result == id) == (@has(id) and @path_of(id) == path) }
+  claim every id: ScopeId<K, S> { (result == id) == (@has(id) and @path_of(id) == path) } by {
+    // Without this the search is long, and it fails for some importers' types.
+    parent_is_one_step_up(self, id)
+  }
 
   step = path.last() else return @root
   parent = try @locate(path[..path.size - 1])

@@ -2,6 +2,21 @@
 
 part of tree
 
+proof fn parent_is_one_step_up<K: Key + Copy + Owned, S: Owned>(
+  tree: Tree<K, S>,
+  id: ScopeId<K, S>,
+) {
+  spec path = tree.path_of(id)
+
+  claim if tree.has(id) { (id == tree.root) == (path.size == 0) }
+  claim if tree.has(id) and path.last() is some(step) {
+    tree.parent_of(id) is some(parent)
+      and tree.has(parent)
+      and tree.path_of(parent) == path[..path.size - 1]
+      and tree.child_of(parent, step) == id
+  }
+}
+
 proof fn leaf_has_no_contents<K: Key + Copy + Owned, S: Owned>(
   tree: Tree<K, S>,
   leaf: ScopeId<K, S>,

@@ -14,3 +14,25 @@ stet add "$package" local/visited
 sed -n '/^```stet$/,/^```$/p' "$package/README.md" | grep -v '^```' > src/main.stet
 stet prove
 test "$(stet run src/main.stet)" = "/search closed after 2 frames"
+
+# A claim that rests on ours has them proved again for the program's own types, and without the
+# searches that are saved in proofs/found.
+cat > src/main.stet <<'END'
+import local/visited { VisitedMap }
+
+data Panel { frames_shown: Int = 0 }
+
+fn idle(edit panels: VisitedMap<Text, Panel>) {
+  claim panels.has_same_states(old panels)
+
+  panels.begin_pass()
+  panels.abandon_pass()
+}
+
+fn main() {
+  var panels = VisitedMap<Text, Panel>.new()
+  _ = panels.run_pass((edit window) => window.skip("inbox"))
+  idle(edit panels)
+}
+END
+stet prove --thorough
