@@ -533,6 +533,25 @@ test "a copy that's made inside a body can abandon its pass and carry on by itse
   expect finish(edit map) == "" and map.get([:key("a")]) == 1
 }
 
+test "a body that puts back a copy from its sibling's body panics" {
+  sim.allow_panics(1)
+  expect panics((edit map) => {
+    map.begin_pass()
+    saved = map.scope("a", (edit inner) => copy inner)
+    map.scope("b", (edit inner) => { inner = saved })
+  })
+}
+
+test "a body that swaps in a map that's between passes panics, even if it then fails" {
+  sim.allow_panics(1)
+  runner = each(Runner.all)
+  expect panics((edit map) => run_by(edit map, runner, (edit inner) => {
+    inner = Counts.new()
+    _ = inner.run_pass(_ => {})
+    fail NoRoom {}
+  }))
+}
+
 test "scopes can nest far deeper than the stack would allow" {
   depth = 100_000
   var map = VisitedMap<Int, Int>.new()
