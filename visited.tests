@@ -552,6 +552,55 @@ test "a body that swaps in a map that's between passes panics, even if it then f
   }))
 }
 
+// Runs two passes, and calls `stop` at each point in them with a name for the body that's running
+// there. The name is empty between passes.
+fn tour<E>(edit map: Counts, stop: fn(edit Counts, Str) fails E) {
+  for pass in ["first", "second"] {
+    stop(edit map, "")
+    _ = map.run_pass((edit root) => {
+      stop(edit root, pass)
+      for key in ["a", "b"] {
+        root.scope(key, (edit outer) => {
+          stop(edit outer, "{pass}/{key}")
+          outer.next_scope((edit inner) => stop(edit inner, "{pass}/{key}/#0"))
+        })
+      }
+
+      root.enter("by hand")
+      stop(edit root, pass)
+      root.next_scope((edit inner) => stop(edit inner, "{pass}/by hand/#0"))
+      root.leave()
+    })
+  }
+}
+
+data Stop { body: Text, map: Counts }
+type Ending = return_normally | give_up | abandon_and_give_up
+
+test "the only copy of the map that a body can put back is one that was made in that body" {
+  sim.allow_panics(1)
+  var stops = List<Stop>(), first = Counts.new()
+  tour(edit first, (edit map, body) => stops.push(Stop { body, map }))
+  source = stops[each(0..stops.size)]
+  target = each(0..stops.size)
+  ending = each(Ending.all)
+  if stops[target].body == "" { return }
+
+  // A body that returns also has to be back in its own scope.
+  is_allowed = source.body == stops[target].body
+    and (ending is not :return_normally or source.map.path() == stops[target].map.path())
+  expect is_allowed != panics((edit map) => {
+    var passed = 0
+    tour(edit map, (edit inner, _) => {
+      passed += 1
+      if passed != target + 1 { return }
+      inner = copy source.map
+      if ending is :abandon_and_give_up and inner.is_in_pass() { inner.abandon_pass() }
+      if ending is not :return_normally { fail NoRoom {} }
+    }) catch _ {}
+  })
+}
+
 test "scopes can nest far deeper than the stack would allow" {
   depth = 100_000
   var map = VisitedMap<Int, Int>.new()
