@@ -10,6 +10,9 @@
   caller may catch that and go on with the pass.
 - **May a body abandon its pass?** Here it may, if it then fails. One that abandons the pass and
   returns panics, since its callers would go on as if the pass were open.
+- **Should swapping two maps always be noticed?** A map has no identity, so it isn't if each is in
+  a body that looks the same, as two `run_pass` bodies do if their maps have begun as many passes.
+  An id would have to come from the caller, or from a port that each importer had to grant.
 
 ## Rules that must always hold
 1. An entry that I visit in every pass keeps its state, however I reorder its keyed siblings.
@@ -31,8 +34,9 @@
 - A key that returns after its scope has lapsed starts afresh, with no state and no grace.
 - A negative grace panics.
 - If `make` fails, `state` passes the failure on, and the scope stays open with no state.
-- A body mustn't swap the map for another. That panics, unless the other was in a body at the same
-  depth, and has begun as many passes.
+- A body may put back a copy of the map that was made in that same body, which drops the states made
+  since. If it puts any other copy or map in its place, it panics as it ends, apart from the swap
+  that's an open question above.
 - A copy of the map that's made inside a body can't leave that body's scope. It can abandon the pass.
 - Dropping the map drops its states without handing them back.
 - Only Stet programs can call the package, since it's generic.

@@ -114,7 +114,8 @@ Bodies that run other bodies are only tested. No proof covers running out of mem
 own body or `make` does besides calling the map.
 
 **Checked on every call.** The order of calls, that a body stays in its scope and its pass, and that
-a grace isn't negative. That these checks stop a misuse is only tested.
+a grace isn't negative. That these checks stop a misuse is only tested. They can miss a body that
+swaps its map with a second map, if that one is in a body too.
 
 **Only tested.** `path_text`, the text of a `DuplicateKey`, and that a body's result or failure
 reaches its caller unchanged. The tests also compare the map with a plain model over random passes,

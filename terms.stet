@@ -14,14 +14,19 @@ pub spec fn VisitedMap.current_path(self) -> [Step<K>] {
   if @open.last() is some(scope) { @tree.path_of(scope.id) } else { [] }
 }
 
-// No other pass has begun.
+// No other pass has begun, and no other body has begun or ended.
 internal spec fn VisitedMap.is_in_same_pass(self, before: VisitedMap<K, S>) -> Bool {
-  @pass == before.pass
+  @pass == before.pass and @held == before.held
 }
 
-// The same pass is open, and no other body has begun or ended in it.
+// The same, and the pass is still open.
 internal spec fn VisitedMap.is_in_same_body(self, before: VisitedMap<K, S>) -> Bool {
-  @is_in_pass() and @pass == before.pass and @held == before.held
+  @is_in_pass() and @is_in_same_pass(before)
+}
+
+// Nothing differs but which body is running.
+internal spec fn VisitedMap.has_only_changed_body(self, before: VisitedMap<K, S>) -> Bool {
+  identical(self, VisitedMap { ..before, held: @held })
 }
 
 internal spec fn VisitedMap.visits_at(self, path: [Step<K>]) -> Visits? {

@@ -40,6 +40,10 @@ type OpenScope<K: Key + Copy + Owned, S: Owned> {
   entered: ProofOnly<List<Step<K>>> = proof_only([]),
 }
 
+// The scope that a body is running in, and its depth, where the root's is 1. No two bodies in a
+// pass have the same scope.
+type Hold<K: Key + Copy + Owned, S: Owned> { scope: ScopeId<K, S>? = none, depth: Size = 0 }
+
 // Keeps states of type S in nested scopes, whose keys have type K.
 pub type VisitedMap<K: Key + Copy + Owned, S: Owned> {
   tree: Tree<K, S>,
@@ -50,14 +54,15 @@ pub type VisitedMap<K: Key + Copy + Owned, S: Owned> {
   // The root comes first, and the current scope last. It's empty between passes.
   open: List<OpenScope<K, S>> = [],
 
-  // How many of the open scopes are held open, because a body is running in the last of them.
-  held: Size = 0,
+  // The innermost body's scope, which can't be left. This outlasts an abandoned pass, so it still
+  // shows whether the body has the map that it was given.
+  held: Hold<K, S> = Hold {},
 
   // The scopes that this pass has missed, which are noted as it leaves their parents. Ending the
   // pass looks only at these, so it costs nothing for a scope that's unchanged or skipped.
   missed: List<ScopeId<K, S>> = [],
 }
-  claim @held <= @open.size
+  claim @open.is_empty() or @held.depth <= @open.size
   claim visits_are_sound(@tree, @pass)
   claim misses_are_sound(@tree, @pass)
   claim open_scopes_are_sound(@tree, @pass, @open)
@@ -87,6 +92,7 @@ pub fn VisitedMap.begin_pass(edit self) {
 
   claim never panics except [out_of_pass_numbers]
   claim terminates
+  claim @held.depth == 0
   claim @has_same_states(old self) and @open.size == 1 and @current_path().size == 0
   claim every path: List<Step<K>> { @was_visited(path) == (path.size == 0) }
   claim @has_only_visited(old self, [])
@@ -94,6 +100,7 @@ pub fn VisitedMap.begin_pass(edit self) {
   @pass = @pass.checked_add(1) else out_of_pass_numbers()
   @tree.set_visits(@tree.root, @tree.visits(@tree.root).renewed(@pass))
   @open.push(OpenScope { id: @tree.root })
+  @held = Hold {}
 }
 
 // Enters the scope that has this key inside the current one. If the pass has already used the key
@@ -136,7 +143,7 @@ pub fn VisitedMap.enter_next(edit self) {
 // Returns to the scope around the current one.
 pub fn VisitedMap.leave(edit self) {
   require @open.size > 1, "every leave needs an enter"
-  require @open.size > @held, "a body can't leave the scope that it's run in"
+  require @open.size > @held.depth, "a body can't leave the scope that it's run in"
 
   spec inner = (old self).current_path()
 
@@ -241,7 +248,7 @@ pub fn VisitedMap.path(self) -> List<Step<K>> {
 // Ends the pass, removes the entries that lapsed and returns them, children first.
 pub fn VisitedMap.end_pass(edit self) -> List<Lapsed<K, S>> {
   require @open.size == 1, "a pass has to have begun, and to have left every scope that it entered"
-  require @held == 0, "a body can't end the pass that it's run in"
+  require @held.depth == 0, "a body can't end the pass that it's run in"
 
   spec before = old self
 
@@ -289,7 +296,6 @@ pub fn VisitedMap.abandon_pass(edit self) {
   claim identical(@tree, old @tree) and not @is_in_pass()
 
   @open.clear()
-  @held = 0
   @missed.clear()
 }
 
@@ -407,10 +413,10 @@ fn VisitedMap.run_and_leave<K: Key + Copy + Owned, S: Owned, R: Owned, E>(
   edit self,
   body: fn(edit VisitedMap<K, S>) -> R fails E,
 ) -> R fails E {
-  proved require max(@held, 1) < @open.size
+  proved require max(@held.depth, 1) < @open.size
 
-  claim @pass == old @pass
-  claim if @is_in_pass() { @held == old @held and @open.size == old @open.size - 1 } else { fails }
+  claim @pass == old @pass and @held == old @held
+  claim if @is_in_pass() { @open.size == old @open.size - 1 } else { fails }
 
   depth = @open.size
   answer = @run_held(body) catch failure {
@@ -426,7 +432,7 @@ fn VisitedMap.run_and_leave<K: Key + Copy + Owned, S: Owned, R: Owned, E>(
 // Leaves the open scope at this depth, where the root's is 1, and those that are open inside it.
 // Each keeps its contents.
 fn VisitedMap.keep_and_leave(edit self, depth: Size) {
-  proved require max(@held, 1) < depth <= @open.size
+  proved require max(@held.depth, 1) < depth <= @open.size
 
   spec stopped_at = (old self).current_path()
 
@@ -453,32 +459,32 @@ fn VisitedMap.run_held<K: Key + Copy + Owned, S: Owned, R: Owned, E>(
 ) -> R fails E {
   proved require @is_in_pass()
 
-  claim @pass == old @pass and if succeeds { @open.size == old @open.size }
-  claim if @is_in_pass() { @held == old @held and @open.size >= old @open.size }
+  claim @pass == old @pass and @held == old @held
+  claim if succeeds { @open.size == old @open.size }
+  claim if @is_in_pass() { @open.size >= old @open.size }
 
   pass = @pass
-  depth = @open.size
-  outer = replace(edit @held, depth)
+  hold = Hold<K, S> { scope: @current().id, depth: @open.size }
+  outer = replace(edit @held, hold)
   answer = body(edit self) catch failure {
-    @release(pass, depth, outer)
+    @release(pass, hold, outer)
     fail failure
   }
 
-  @release(pass, depth, outer)
+  @release(pass, hold, outer)
   if not @is_in_pass() { panic("a body that abandons its pass has to fail") }
-  if @open.size != depth { panic("a body has to leave the scopes that it entered") }
+  if @open.size != hold.depth { panic("a body has to leave the scopes that it entered") }
   answer
 }
 
-// Goes back to holding what was held before a body ran at this depth, in this pass.
-fn VisitedMap.release(edit self, pass: Int, depth: Size, outer: Size) {
-  proved require outer <= depth
+// Goes back to holding what was held before a body ran with this hold, in this pass.
+fn VisitedMap.release(edit self, pass: Int, hold: Hold<K, S>, outer: Hold<K, S>) {
+  proved require outer.depth <= hold.depth
 
-  claim identical(self, VisitedMap { ..old self, held: if @is_in_pass() { outer } else { 0 } })
+  claim identical(self, VisitedMap { ..old self, held: outer })
 
   if @pass != pass { panic("a body can't begin another pass") }
-  if not @is_in_pass() { return }
-  if @held != depth { panic("a body can't replace the map") }
+  if @held != hold { panic("a body can't replace the map") }
   @held = outer
 }
 

@@ -59,7 +59,7 @@ spec fn has_run_in_scope(
     and loses_nothing(run.last, run.first)
     and run.has_failed == (ending is not :return_normally)
     and if ending is :abandon_and_give_up {
-      identical(map, run.last)
+      map.has_only_changed_body(run.last) and map.is_in_same_pass(before)
     } else {
       map.is_in_same_body(before)
         and map.current_path() == outer
