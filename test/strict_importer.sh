@@ -15,12 +15,61 @@ must only panic explicitly
 
 import local/visited { VisitedMap }
 
-fn main() {
-  var map = VisitedMap<Text, Int>.new()
+type Counts = VisitedMap<Text, Int>
+
+fn by_hand(edit map: Counts, names: [Str]) {
+  require not map.is_in_pass()
+
   map.begin_pass()
-  map.enter("a")
+  for name in names {
+    map.enter(name)
+    _ = map.state(() => 0)
+    map.set_grace(1)
+    map.keep_contents()
+    map.leave()
+  }
+
+  map.enter_next()
+  map.skip("a") catch _ {}
+  map.skip_next()
+  map.scope("b", _ => {})
+  map.next_scope(_ => {})
+  _ = map.get(map.path())
   map.leave()
   _ = map.end_pass()
+  map.begin_pass()
+  map.abandon_pass()
+  _ = map.clear()
+}
+
+// The prover isn't told how a closure is called, so each body begins with a test.
+fn by_bodies(edit map: Counts, names: [Str]) {
+  require not map.is_in_pass()
+
+  _ = map.run_pass((edit root) => {
+    if not root.is_in_pass() { panic("a body runs in a pass") }
+    for name in names {
+      root.scope(name, (edit inner) => {
+        if not inner.is_in_pass() { panic("a body runs in a pass") }
+        _ = inner.state(() => 0)
+        inner.enter("a")
+        inner.leave()
+      })
+    }
+
+    root.scope("a", _ => {}) catch _ {}
+    if not root.is_in_pass() { panic("no body abandons the pass") }
+    root.skip_next()
+  })
+
+  _ = map.clear()
+}
+
+fn main() {
+  var first = Counts.new()
+  by_hand(edit first, ["x", "y"])
+  var second = Counts.new()
+  by_bodies(edit second, ["x", "y"])
 }
 END
 stet prove
