@@ -62,6 +62,11 @@ order panic, such as ending a pass with a scope still open.
 A body can use those calls too. It panics if it leaves the scope that it's run in, ends the pass or
 begins another. It may abandon the pass, or stop with scopes still open, but only if it then fails.
 
+A program that says `must only panic explicitly` has to prove that its calls are in order. For that,
+begin each body with `if not scope.is_in_pass() { panic("…") }`, and repeat the test after you catch
+a body's failure. The prover then no longer knows the depth, so catch those inside `run_pass` or
+`scope`, and not before a `leave` or an `end_pass` of your own.
+
 ## When an entry lapses
 
 A pass *misses* a scope if it goes into the scope's parent, doesn't keep the parent's contents, and
@@ -121,4 +126,5 @@ swaps its map with a second map, if that one is in a body too.
 reaches its caller unchanged. The tests also compare the map with a plain model over random passes,
 which mix calls by hand with nested bodies that fail partway. And they try scopes that are 100,000
 deep and 50,000 wide, record keys, and states that can't be copied. A script runs the example above
-in a program of its own, and proves a claim there that rests on this package's.
+in a program of its own, and proves a claim there that rests on this package's. Another proves the
+guards of a program that makes every call.

@@ -45,6 +45,9 @@ type OpenScope<K: Key + Copy + Owned, S: Owned> {
 type Hold<K: Key + Copy + Owned, S: Owned> { scope: ScopeId<K, S>? = none, depth: Size = 0 }
 
 // Keeps states of type S in nested scopes, whose keys have type K.
+//
+// Each call says what it does to the depth in a short claim of its own, since a caller's guards are
+// only proved from short ones.
 pub type VisitedMap<K: Key + Copy + Owned, S: Owned> {
   tree: Tree<K, S>,
 
@@ -92,8 +95,8 @@ pub fn VisitedMap.begin_pass(edit self) {
 
   claim never panics except [out_of_pass_numbers]
   claim terminates
-  claim @held.depth == 0
-  claim @has_same_states(old self) and @open.size == 1 and @current_path().size == 0
+  claim @open.size == 1 and @held.depth == 0
+  claim @has_same_states(old self) and @current_path().size == 0
   claim every path: List<Step<K>> { @was_visited(path) == (path.size == 0) }
   claim @has_only_visited(old self, [])
 
@@ -112,6 +115,7 @@ pub fn VisitedMap.enter(edit self, take key: K) fails DuplicateKey<K> {
 
   claim never panics
   claim terminates
+  claim @open.size == old @open.size + Int(succeeds)
   claim fails == (old self).was_visited(inner)
   claim if fails DuplicateKey { path } { path == inner }
   claim @has_same_states(old self) and @pass == old @pass
@@ -134,6 +138,7 @@ pub fn VisitedMap.enter_next(edit self) {
 
   claim never panics
   claim terminates
+  claim @open.size == old @open.size + 1
   claim @has_same_states(old self) and @pass == old @pass
   claim @current_path() == inner and @has_only_visited(old self, inner)
 
@@ -149,8 +154,9 @@ pub fn VisitedMap.leave(edit self) {
 
   claim never panics
   claim terminates
+  claim @open.size == old @open.size - 1
   claim identical(@tree, old @tree) and @pass == old @pass
-  claim @current_path() == inner[..inner.size - 1] and @open.size == old @open.size - 1
+  claim @current_path() == inner[..inner.size - 1]
 
   scope = @open.pop() else panic("a pass is open")
   note_missed(@tree, @pass, scope, edit @missed)
@@ -193,6 +199,7 @@ pub fn VisitedMap.skip(edit self, take key: K) fails DuplicateKey<K> {
 
   claim never panics
   claim terminates
+  claim @open.size == old @open.size
   claim fails == (old self).was_visited(inner)
   claim if fails DuplicateKey { path } { path == inner }
   claim if succeeds { @has_only_skipped(old self, inner) } else { identical(self, old self) }
@@ -210,6 +217,7 @@ pub fn VisitedMap.skip_next(edit self) {
 
   claim never panics
   claim terminates
+  claim @open.size == old @open.size
   claim @has_only_skipped(old self, inner)
 
   @enter_next()
@@ -254,7 +262,8 @@ pub fn VisitedMap.end_pass(edit self) -> List<Lapsed<K, S>> {
 
   claim never panics
   claim terminates
-  claim @has_ended_pass(before, result) and not @is_in_pass()
+  claim not @is_in_pass()
+  claim @has_ended_pass(before, result)
 
   // Whatever that rule says, nothing is lost that the pass visited, or that's in a scope it
   // skipped.
@@ -329,6 +338,10 @@ pub fn VisitedMap.scope<K: Key + Copy + Owned, S: Owned, R: Owned, E>(
 
   spec inner = (old self).current_path() + [:key(old key)]
 
+  claim if succeeds {
+    @open.size == old @open.size and @held.depth == old @held.depth
+  }
+
   claim @is_back_from_body(old self, has_failed: fails)
   claim if (old self).was_visited(inner) {
     fails DuplicateKey { path } and path == inner and identical(self, old self)
@@ -344,6 +357,10 @@ pub fn VisitedMap.next_scope<K: Key + Copy + Owned, S: Owned, R: Owned, E>(
   body: fn(edit VisitedMap<K, S>) -> R fails E,
 ) -> R fails E {
   require @is_in_pass()
+
+  claim if succeeds {
+    @open.size == old @open.size and @held.depth == old @held.depth
+  }
 
   claim @is_back_from_body(old self, has_failed: fails)
 
@@ -380,6 +397,7 @@ fn VisitedMap.enter_step(edit self, step: Step<K>) -> Bool {
 
   claim never panics
   claim terminates
+  claim @open.size == old @open.size + Int(result)
   claim result != (old self).was_visited(inner)
   claim @has_same_states(old self) and @pass == old @pass
   claim if result {
@@ -416,6 +434,7 @@ fn VisitedMap.run_and_leave<K: Key + Copy + Owned, S: Owned, R: Owned, E>(
   proved require max(@held.depth, 1) < @open.size
 
   claim @pass == old @pass and @held == old @held
+  claim if succeeds { @open.size == old @open.size - 1 }
   claim if @is_in_pass() { @open.size == old @open.size - 1 } else { fails }
 
   depth = @open.size
