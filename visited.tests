@@ -441,6 +441,59 @@ test "calls that are out of order panic, and don't expire anything by a guess" {
   })
 }
 
+table Call      | needs_pass: Bool {
+  enter         | true
+  enter_next    | true
+  skip          | true
+  skip_next     | true
+  scope         | true
+  next_scope    | true
+  state         | true
+  keep_contents | true
+  set_grace     | true
+  path          | true
+  end_pass      | true
+  abandon_pass  | true
+  begin_pass    | false
+  run_pass      | false
+  clear         | false
+}
+
+fn make_call(edit map: Counts, call: Call) {
+  match call {
+    :enter => map.enter("a")
+    :enter_next => map.enter_next()
+    :skip => map.skip("a")
+    :skip_next => map.skip_next()
+    :scope => map.scope("a", _ => {})
+    :next_scope => map.next_scope(_ => {})
+    :state => _ = map.state(() => 0)
+    :keep_contents => map.keep_contents()
+    :set_grace => map.set_grace(1)
+    :path => _ = map.path()
+    :end_pass => _ = map.end_pass()
+    :abandon_pass => map.abandon_pass()
+    :begin_pass => map.begin_pass()
+    :run_pass => _ = map.run_pass(_ => {})
+    :clear => _ = map.clear()
+  }
+}
+
+type Phase = never_begun | begun | ended | abandoned
+
+test "a call panics if it needs a pass and none is open, or the other way round" {
+  sim.allow_panics(1)
+  phase = each(Phase.all)
+  call = each(Call.all)
+  is_in_order = call.needs_pass == (phase is :begun)
+  expect is_in_order != panics((edit map) => {
+    if phase is not :never_begun { map.begin_pass() }
+    if phase is :ended { _ = map.end_pass() }
+    if phase is :abandoned { map.abandon_pass() }
+    make_call(edit map, call)
+  })
+}
+
 // What a body might do that would take it out of its own scope or pass.
 type Escape =
   | leave
