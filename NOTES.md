@@ -5,7 +5,8 @@
   everything inside it lapses too. Otherwise a parent would be handed back before its child, or be
   kept after passes had stopped asking for it. To keep a subtree, give its top scope the grace.
 - **Is an abandoned pass undone?** Here it isn't. States that it made or changed stay, so that they
-  are still handed back one day, and a scope that it visited starts its grace period afresh.
+  are still handed back one day, and a scope that it visited starts its grace period afresh. A grace
+  that it set stays too, so if it lowered one, the next pass may expire that scope.
 - **How is a repeated key reported?** Here the second use fails at once, and enters nothing. The
   caller may catch that and go on with the pass.
 - **May a body abandon its pass?** Here it may, if it then fails. One that abandons the pass and
@@ -13,6 +14,11 @@
 - **Should swapping two maps always be noticed?** A map has no identity, so it isn't if each is in
   a body that looks the same, as two `run_pass` bodies do if their maps have begun as many passes.
   An id would have to come from the caller, or from a port that each importer had to grant.
+- **Must very deep chains of states be cheap to hand back?** Here each lapsed entry has its whole
+  path, so the cost is the square of the depth: 580 MB at 10,000, which would be 58 GB at 100,000.
+  An entry could have just its last step and its parent's position, but callers would have to change.
+- **Should `path_text` tell every two paths apart?** Here it doesn't, since it writes keys as they
+  are. Quoting keys would, and would change the text of each `DuplicateKey`.
 
 ## Rules that must always hold
 1. An entry that I visit in every pass keeps its state, however I reorder its keyed siblings.
@@ -37,6 +43,7 @@
 - A body may put back a copy of the map that was made in that same body, which drops the states made
   since. If it puts any other copy or map in its place, it panics as it ends, apart from the swap
   that's an open question above.
+- A body that abandons its pass and begins another only panics as it ends, so that pass may have run.
 - A copy of the map that's made inside a body can't leave that body's scope. It can abandon the pass.
 - Dropping the map drops its states without handing them back.
 - Only Stet programs can call the package, since it's generic.

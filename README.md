@@ -40,7 +40,8 @@ period and an abandoned frame.
 ## Calls
 
 A key can be of any type that a Map's can. A state can be any type that holds no borrows, even one
-that can't be copied. For several kinds of either, use a variant.
+that can't be copied, but not one that `must finish`. For several kinds of either, use a variant. A
+function can't fail with `DuplicateKey`s of two key types, so if it uses two such maps, catch one.
 
 | Call | What it does |
 |-|-|
@@ -54,6 +55,7 @@ that can't be copied. For several kinds of either, use a variant.
 | `path()` | Returns the current scope's path, such as `[:key("inbox"), :nth(0)]`. |
 | `get(path)` | Returns the state at a path, if there is one, to read or edit. It isn't a visit, and it works between passes too. |
 | `clear()` | Between passes, removes and returns every entry, children first. Call it at shutdown. |
+| `visited.path_text(path)` | Writes a path for a person to read. Don't use it as an id: the key "a/b" looks like two steps, and "#0" like a number. |
 
 Where closures don't suit, use `begin_pass()`, `enter(key)`, `enter_next()`, `leave()`, and
 `end_pass()` or `abandon_pass()`. `is_in_pass()` says whether a pass is open. Calls that are out of
@@ -74,15 +76,20 @@ neither enters nor skips the scope. A scope lapses once it has been missed more 
 visit than its grace, which is 0 unless you set it. Everything inside it lapses with it, whatever
 grace that had. So while a scope is skipped, or absent within its grace, nothing inside it ages.
 
-An abandoned pass misses nothing. States that it made or edited stay. If the body of a `scope` or a
-`next_scope` fails and you catch that, the scope keeps the contents that the body hadn't reached.
+An abandoned pass misses nothing. States that it made or edited stay, and so does any grace that it
+set. If the body of a `scope` or a `next_scope` fails and you catch that, the scope keeps the
+contents that the body hadn't reached.
 
 ## Speed
 
 Entering a scope takes constant time on average. Leaving one looks through its children only if some
-were missed. Ending a pass takes time only for what was missed or has lapsed, so skipped contents
-cost nothing. Each lapsed entry gets its own copy of its path. The map reuses the memory of lapsed
-scopes, and doesn't shrink.
+were missed. Ending a pass leaves the root, and otherwise takes time only for what was missed or has
+lapsed, so skipped contents cost nothing. The map reuses the memory of lapsed scopes, and doesn't
+shrink.
+
+Each lapsed entry gets its own copy of its path, so handing back a chain of nested states takes time
+and memory that grow as the square of its depth. A chain of 1,000 took 0.01 s and 13 MB, and one of
+10,000 took 0.9 s and 580 MB.
 
 [bench/main.stet](bench/main.stet) makes passes over 100,000 scopes with Int keys. On one core, a
 pass took about 2 ms if nothing had changed, 4 to 8 ms if the rows were shuffled, and 12 to 20 ms if
@@ -124,7 +131,7 @@ swaps its map with a second map, if that one is in a body too.
 
 **Only tested.** `path_text`, the text of a `DuplicateKey`, and that a body's result or failure
 reaches its caller unchanged. The tests also compare the map with a plain model over random passes,
-which mix calls by hand with nested bodies that fail partway. And they try scopes that are 100,000
-deep and 50,000 wide, record keys, and states that can't be copied. A script runs the example above
-in a program of its own, and proves a claim there that rests on this package's. Another proves the
-guards of a program that makes every call.
+which mix calls by hand with nested bodies that fail partway. And they try one state that's 100,000
+scopes deep, 50,000 siblings, record keys, and states that can't be copied. A script runs the
+example above in a program of its own, and proves a claim there that rests on this package's.
+Another proves the guards of a program that makes every call.

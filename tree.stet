@@ -41,7 +41,7 @@ type Link<K: Key + Copy + Owned, S: Owned> { parent: Id<Scope<K, S>>, step: Step
 
 pub type ScopeId<K: Key + Copy + Owned, S: Owned> = Id<Scope<K, S>>
 
-// Scopes refer to each other by id, so no walk recurses, and any depth is safe.
+// Scopes refer to each other by id, so no walk recurses, and no depth overflows the stack.
 pub type Tree<K: Key + Copy + Owned, S: Owned> {
   scopes: IdMap<Scope<K, S>>,
   pub readonly root: ScopeId<K, S>,
