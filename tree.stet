@@ -5,9 +5,9 @@ part proofs/tree
 
 import idmap { Id, IdMap }
 
-// How a scope is told from its siblings: by its key, or by how many siblings without a key were
-// entered before it.
-pub type Step<K> = key(K) | nth(Size)
+// How a scope is told from its siblings: by its key, by how many siblings without a key or a name
+// were entered before it, or by a name that no other scope in the tree has.
+pub type Step<K> = key(K) | nth(Size) | name(K)
 
 // An entry that has left the map. Its path has a step for each scope, from the outermost inward.
 pub data Lapsed<K, S> { path: List<Step<K>>, state: S }
@@ -45,6 +45,7 @@ pub type ScopeId<K: Key + Copy + Owned, S: Owned> = Id<Scope<K, S>>
 pub type Tree<K: Key + Copy + Owned, S: Owned> {
   scopes: IdMap<Scope<K, S>>,
   pub readonly root: ScopeId<K, S>,
+  names: Map<K, ScopeId<K, S>> = Map(),
 }
   claim @scopes.get(@root) is some(scope) and scope.link is none and scope.path.size == 0
   // Every other scope is listed by its parent, and its path is one step longer.
@@ -142,8 +143,22 @@ fn Tree.child(self, id: ScopeId<K, S>, step: Step<K>) -> ScopeId<K, S>? {
   try @scopes.at(id).children.get(step)
 }
 
+pub fn Tree.named(self, name: read K) -> ScopeId<K, S>? { try @names.get(name) }
+
+// Makes a named scope a child of `parent`, which mustn't be inside it. Its contents are linked to
+// it and not to their paths, so they come along at no cost.
+pub fn Tree.move(edit self, id: ScopeId<K, S>, parent: ScopeId<K, S>) {
+  require @scopes.has(id) and @scopes.has(parent)
+
+  link = @scopes.at(id).link else panic("the root has no name")
+  if link.parent == parent { return }
+  @scopes.at(link.parent).children.swap_remove(link.step)
+  @scopes.at(parent).children[link.step] = id
+  @scopes.at(id).link = Link { parent, step: link.step }
+}
+
 // The child at position `guess` is tried first. Most passes repeat the one before, so that usually
-// saves hashing the key.
+// saves hashing the key. If the step is a name that's in use, its scope has to be moved here first.
 pub fn Tree.child_or_insert(
   edit self,
   parent: ScopeId<K, S>,
@@ -190,6 +205,7 @@ pub fn Tree.child_or_insert(
   child =
     @scopes.add(Scope { link: Link { parent, step }, path: proof_only(@path_of(parent) + [step]) })
   @scopes.at(parent).children[step] = child
+  if step is :name(name) { @names[name] = child }
   prove child != @root and not before.has(child) and @has(child)
   proof one_more_path(self, before, child)
   child
@@ -349,6 +365,7 @@ fn Tree.remove_leaf(edit self, leaf: ScopeId<K, S>) -> ScopeId<K, S> {
   scope = @scopes.remove(leaf) else panic("the leaf is in the tree")
   link = scope.link else panic("the root is never removed")
   @scopes.at(link.parent).children.swap_remove(link.step)
+  if link.step is :name(name) { @names.swap_remove(name) }
   link.parent
 }
 

@@ -45,3 +45,24 @@ test "a wrong guess at a child's position doesn't change which child is found" {
   var tree = sample()
   expect tree.state(tree.child_or_insert(tree.root, :key("b"), guess: each(0..4))) == 3
 }
+
+test "a named scope moves with its contents, and is found by its name" {
+  var tree = sample()
+  tree.put([:key("a"), :name("b"), :key("x")], 4)
+  id = try tree.named("b")
+  inner = try tree.find([:key("a"), :name("b"), :key("x")])
+  tree.move(id, tree.root)
+  expect tree.named("b") == id and tree.find([:name("b")]) == id
+  expect tree.path(inner) == [:name("b"), :key("x")] and tree.state(inner) == 4
+  expect tree.find([:key("a"), :name("b")]) is none
+  expect tree.state(try tree.find([:key("b")])) == 3
+}
+
+test "a name goes with its scope, and not with a key that's equal to it" {
+  var tree = sample(), lapsed = List<Lapsed<Text, Int>>()
+  tree.put([:key("a"), :name("b")], 4)
+  tree.remove(try tree.find([:key("b")]), edit lapsed)
+  expect tree.named("b") is not none
+  tree.remove(try tree.find([:key("a")]), edit lapsed)
+  expect tree.named("b") is none and tree.names.is_empty()
+}

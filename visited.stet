@@ -7,7 +7,8 @@ part terms, proofs/visited
 
 import ./tree { ScopeId, Tree, Visits }
 
-// One part of a path: `:key(k)`, or `:nth(n)` for a scope that was entered by order of appearance.
+// One part of a path: `:key(k)`, `:name(k)`, or `:nth(n)` for a scope that was entered by order of
+// appearance.
 pub type Step<K> = tree.Step<K>
 
 // An entry that has left the map, with its `path` and its `state`.
@@ -20,11 +21,12 @@ DuplicateKey<K: Shown> is Shown {
   fn text(self) -> Text { "a key was used twice in one pass: {path_text(@path)}" }
 }
 
-// Writes a path for a person to read, as in "/inbox/#0/reply".
+// Writes a path for a person to read, as in "/inbox/#0/@reply".
 pub fn path_text<K: Shown>(path: [Step<K>]) -> Text {
   names = path.map(step => match step {
     :key(key) => "{key}"
     :nth(number) => "#{number}"
+    :name(name) => "@{name}"
   })
 
   "/{names.join("/")}"

@@ -83,6 +83,8 @@ test "a key that's used twice in one scope is reported, and the pass can go on" 
 expect "{DuplicateKey<Int> { path: [:key(7), :nth(0), :key(8)] }}"
   == "a key was used twice in one pass: /7/#0/8"
 
+expect path_text<Text>([:key("right"), :name("doc"), :key("scroll")]) == "/right/@doc/scroll"
+
 test "get can edit a state, and doesn't keep it alive" {
   var map = Counts.new()
   _ = flat_pass(edit map, ["a"])

@@ -182,6 +182,7 @@ fn Trial.run_scope(edit self, edit map: Numbers, step: Step<Name>, body: Body) f
   match step {
     :key(name) => map.scope(name, (edit inner) => @run_body(edit inner, body))
     :nth(_) => map.next_scope((edit inner) => @run_body(edit inner, body))
+    :name(_) => panic("no call takes a name yet")
   } catch failure {
     match failure {
       DuplicateKey(duplicate) => expect duplicate.path == repeated
