@@ -143,7 +143,7 @@ fn Tree.child(self, id: ScopeId<K, S>, step: Step<K>) -> ScopeId<K, S>? {
   try @scopes.at(id).children.get(step)
 }
 
-pub fn Tree.named(self, name: read K) -> ScopeId<K, S>? { try @names.get(name) }
+pub fn Tree.named(self, name: K) -> ScopeId<K, S>? { try @names.get(name) }
 
 // Makes a named scope a child of `parent`, which mustn't be inside it. Its contents are linked to
 // it and not to their paths, so they come along at no cost.

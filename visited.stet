@@ -14,11 +14,15 @@ pub type Step<K> = tree.Step<K>
 // An entry that has left the map, with its `path` and its `state`.
 pub type Lapsed<K, S> = tree.Lapsed<K, S>
 
-// A key was used twice in one scope during a pass. It's the last step of the path.
+// During a pass, a key was used twice in one scope, or a name twice anywhere. The path is where the
+// second use was tried, so it ends with that key or name.
 pub data DuplicateKey<K> { path: List<Step<K>> }
 
 DuplicateKey<K: Shown> is Shown {
-  fn text(self) -> Text { "a key was used twice in one pass: {path_text(@path)}" }
+  fn text(self) -> Text {
+    kind = if @path.last() is some(:name(_)) { "name" } else { "key" }
+    "a {kind} was used twice in one pass: {path_text(@path)}"
+  }
 }
 
 // Writes a path for a person to read, as in "/inbox/#0/@reply".
@@ -46,7 +50,7 @@ type OpenScope<K: Key + Copy + Owned, S: Owned> {
 // pass have the same scope.
 type Hold<K: Key + Copy + Owned, S: Owned> { scope: ScopeId<K, S>? = none, depth: Size = 0 }
 
-// Keeps states of type S in nested scopes, whose keys have type K.
+// Keeps states of type S in nested scopes, whose keys and names have type K.
 //
 // Each call says what it does to the depth in a short claim of its own, since a caller's guards are
 // only proved from short ones.
@@ -64,7 +68,8 @@ pub type VisitedMap<K: Key + Copy + Owned, S: Owned> {
   held: Hold<K, S> = Hold {},
 
   // The scopes that this pass has missed, which are noted as it leaves their parents. Ending the
-  // pass looks only at these, so it costs nothing for a scope that's unchanged or skipped.
+  // pass looks only at these, so it costs nothing for a scope that's unchanged or skipped. A named
+  // scope stays listed even if the pass then asks for it elsewhere, since finding it would be slow.
   missed: List<ScopeId<K, S>> = [],
 }
   claim @open.is_empty() or @held.depth <= @open.size
@@ -90,6 +95,12 @@ pub fn VisitedMap.is_in_pass(self) -> Bool { not @open.is_empty() }
 // Returns the state at a path, to read or edit in place. This doesn't count as a visit, and also
 // works between passes, as an event handler needs.
 pub fn VisitedMap.get(self, path: [Step<K>]) -> edit S? { @tree.state(try @tree.find(path)) }
+
+// Returns the present path of the scope that has this name. Like `get`, this doesn't count as a
+// visit, and also works between passes.
+pub fn VisitedMap.path_of_name(self, name: K) -> List<Step<K>>? {
+  @tree.path(try @tree.named(name))
+}
 
 // Begins a pass in the root scope, whose path is empty.
 pub fn VisitedMap.begin_pass(edit self) {
@@ -131,8 +142,18 @@ pub fn VisitedMap.enter(edit self, take key: K) fails DuplicateKey<K> {
   if not @enter_step(step) { fail DuplicateKey { path: @path() + [step] } }
 }
 
-// Enters the next scope by order of appearance. Keyed siblings aren't counted, so they can come and
-// go without disturbing it.
+// Enters the scope that has this name. If it's under another parent, it first moves under the
+// current scope, with everything inside it. If the pass has already used the name anywhere, this
+// fails and changes nothing, so there's no scope to leave.
+pub fn VisitedMap.enter_named(edit self, take name: K) fails DuplicateKey<K> {
+  require @is_in_pass()
+
+  step: Step<K> = :name(name)
+  if not @enter_step(step) { fail DuplicateKey { path: @path() + [step] } }
+}
+
+// Enters the next scope by order of appearance. Siblings with keys or names aren't counted, so they
+// can come and go without disturbing it.
 pub fn VisitedMap.enter_next(edit self) {
   require @is_in_pass()
 
@@ -282,6 +303,7 @@ pub fn VisitedMap.end_pass(edit self) -> List<Lapsed<K, S>> {
   proof spares_visited_and_skipped(before)
   scope = @open.pop() else panic("a pass is open")
   note_missed(@tree, @pass, scope, edit @missed)
+  @missed.retain(id => @tree.visits(id).last_pass != @pass)
   spec missed = @missed
   prove every id: ScopeId<K, S> {
     missed.has(id) == (before.tree.has(id) and before.is_missed(before.tree.path_of(id)))
@@ -391,7 +413,7 @@ internal fn out_of_pass_numbers() -> never { panic("a map can't run more than 2^
 
 fn VisitedMap.current(self) -> edit OpenScope<K, S> { @open[@open.size - 1] }
 
-// Returns false, and enters nothing, if this pass has been there already.
+// Returns false, and changes nothing, if this pass has already visited the scope.
 fn VisitedMap.enter_step(edit self, step: Step<K>) -> Bool {
   proved require @is_in_pass() and if step is :nth(number) { number == @next_number() }
 
@@ -409,6 +431,12 @@ fn VisitedMap.enter_step(edit self, step: Step<K>) -> Bool {
   }
 
   proof count_is_small(@tree, @pass, @open[@open.size - 1])
+  if step is :name(name) and @tree.named(name) is some(id) {
+    // The open scopes have all been visited, so this also stops a scope from moving into itself.
+    if @tree.visits(id).last_pass == @pass { return false }
+    @tree.move(id, @current().id)
+  }
+
   child = @tree.child_or_insert(@current().id, step, guess: @current().children_entered)
   visits = @tree.visits(child)
   if visits.last_pass == @pass { return false }

@@ -1,0 +1,190 @@
+// Scopes that are entered by name, and move. In these paths, "@doc" is a name and "left" is a key.
+
+import visited { DuplicateKey, Lapsed, Step, VisitedMap, path_text }
+
+type Docks = VisitedMap<Text, Int>
+
+fn steps(path: Str) -> List<Step<Text>> {
+  path.split('/')
+    .filter(word => not word.is_empty())
+    .map(word => if word.strip_prefix("@") is some(name) { :name(name) } else { :key(word) })
+}
+
+// Enters each scope on a path, starting from the current one.
+fn go(edit map: Docks, path: Str) {
+  for step in steps(path) {
+    match step {
+      :key(key) => map.enter(key)
+      :name(name) => map.enter_named(name)
+      :nth(_) => map.enter_next()
+    }
+  }
+}
+
+// Goes on along the path, and gives its last scope a state.
+fn make(edit map: Docks, path: Str, state: Int) {
+  go(edit map, path)
+  expect map.state(() => state) == state
+}
+
+// Goes on along the path, and returns the state that's there already, or else -1.
+fn find(edit map: Docks, path: Str) -> Int {
+  go(edit map, path)
+  map.state(() => -1)
+}
+
+fn leave_all(edit map: Docks) {
+  for _ in map.path() { map.leave() }
+}
+
+// Ends the pass, and describes what lapsed, as in "/a/@b=1 /a=2".
+fn finish(edit map: Docks) -> Text {
+  leave_all(edit map)
+  map.end_pass().map(entry => "{path_text(entry.path)}={entry.state}").join(" ")
+}
+
+// Runs a pass that only enters these paths, each from the root.
+fn pass(edit map: Docks, paths: [Str]) -> Text {
+  map.begin_pass()
+  for path in paths {
+    go(edit map, path)
+    leave_all(edit map)
+  }
+
+  finish(edit map)
+}
+
+fn place_of(map: Docks, name: Str) -> Text? { path_text(try map.path_of_name(name)) }
+
+// Returns a map that has /left = 7, /left/@doc = 1, /left/@doc/scroll = 40 and an empty /right.
+fn docked_left() -> Docks {
+  var map = Docks.new()
+  map.begin_pass()
+  make(edit map, "left", 7)
+  make(edit map, "@doc", 1)
+  make(edit map, "scroll", 40)
+  leave_all(edit map)
+  go(edit map, "right")
+  expect finish(edit map) == ""
+  map
+}
+
+// Enters the tab and its scroll position in this dock, and goes back to the root.
+fn show_doc(edit map: Docks, dock: Str) {
+  expect find(edit map, "{dock}/@doc") == 1 and find(edit map, "scroll") == 40
+  leave_all(edit map)
+}
+
+fn show_empty(edit map: Docks, dock: Str) {
+  map.enter(dock)
+  map.leave()
+}
+
+test "a dragged tab takes its states along, whichever dock comes first" {
+  is_left_first = each(true, false)
+  var map = docked_left()
+  map.begin_pass()
+  if is_left_first { show_empty(edit map, "left") }
+  show_doc(edit map, "right")
+  if not is_left_first { show_empty(edit map, "left") }
+  expect finish(edit map) == ""
+  expect map.get(steps("/right/@doc/scroll")) == 40 and map.get(steps("/left/@doc/scroll")) is none
+  expect place_of(map, "doc") == "/right/@doc"
+}
+
+test "a tab moves out of a skipped dock, and back" {
+  var map = docked_left()
+  map.begin_pass()
+  map.skip("left")
+  show_doc(edit map, "right")
+  expect finish(edit map) == ""
+
+  map.begin_pass()
+  show_doc(edit map, "left")
+  show_empty(edit map, "right")
+  expect finish(edit map) == ""
+}
+
+test "the inner of two named scopes can become the outer" {
+  var map = Docks.new()
+  map.begin_pass()
+  make(edit map, "@a", 1)
+  make(edit map, "@b", 2)
+  make(edit map, "x", 3)
+  for _ in 0..2 { map.leave() }
+  make(edit map, "y", 4)
+  expect finish(edit map) == ""
+
+  map.begin_pass()
+  expect find(edit map, "@b") == 2 and find(edit map, "@a") == 1 and find(edit map, "y") == 4
+  expect finish(edit map) == "/@b/x=3"
+  expect pass(edit map, []) == "/@b/@a/y=4 /@b/@a=1 /@b=2"
+}
+
+test "grace, and the misses that have been used up, travel with a scope" {
+  var map = Docks.new()
+  map.begin_pass()
+  make(edit map, "left/@doc", 1)
+  map.set_grace(2)
+  make(edit map, "tip", 5)
+  map.set_grace(1)
+  expect finish(edit map) == ""
+  expect pass(edit map, ["left/@doc"]) == ""
+  for _ in 3..=4 { expect pass(edit map, ["left"]) == "" }
+
+  map.begin_pass()
+  expect find(edit map, "right/@doc") == 1
+  expect finish(edit map) == "/right/@doc/tip=5"
+  for _ in 6..=7 { expect pass(edit map, ["right"]) == "" }
+  expect pass(edit map, ["right"]) == "/right/@doc=1"
+  expect map.path_of_name("doc") is none
+
+  map.begin_pass()
+  make(edit map, "right/@doc", 2)
+}
+
+test "a move stays when its pass is abandoned" {
+  var map = docked_left()
+  map.begin_pass()
+  go(edit map, "right/@doc/scroll")
+  map.abandon_pass()
+  expect place_of(map, "doc") == "/right/@doc"
+
+  map.begin_pass()
+  show_doc(edit map, "left")
+  show_empty(edit map, "right")
+  expect finish(edit map) == ""
+}
+
+test "a move shows at once, and asking where a name is doesn't keep it alive" {
+  var map = docked_left()
+  map.begin_pass()
+  expect place_of(map, "doc") == "/left/@doc" and map.path_of_name("left") is none
+  go(edit map, "right/@doc")
+  expect place_of(map, "doc") == "/right/@doc" and map.get(steps("/left/@doc")) is none
+  expect map.get(steps("/right/@doc/scroll")) == 40
+  expect finish(edit map) == "/right/@doc/scroll=40 /left=7"
+
+  map.begin_pass()
+  expect place_of(map, "doc") == "/right/@doc"
+  expect finish(edit map) == "/right/@doc=1"
+}
+
+test "a name starts afresh once the map is cleared" {
+  var map = docked_left()
+  expect map.clear().map(entry => entry.state) == [40, 1, 7]
+  expect map.path_of_name("doc") is none
+  map.begin_pass()
+  make(edit map, "@doc", 2)
+}
+
+test "named scopes aren't counted among siblings without keys" {
+  var map = docked_left()
+  map.begin_pass()
+  show_doc(edit map, "")
+  map.enter_next()
+  expect map.path() == [:nth(0)]
+}
+
+expect "{DuplicateKey<Text> { path: steps("/right/@doc") }}"
+  == "a name was used twice in one pass: /right/@doc"
