@@ -232,6 +232,15 @@ pub fn VisitedMap.skip(edit self, take key: K) fails DuplicateKey<K> {
   @leave()
 }
 
+// Like `skip`, for the scope that has this name. It moves here as it does for `enter_named`.
+pub fn VisitedMap.skip_named(edit self, take name: K) fails DuplicateKey<K> {
+  require @is_in_pass()
+
+  @enter_named(name)
+  @keep_contents()
+  @leave()
+}
+
 // Like `skip`, for the next scope by order of appearance.
 pub fn VisitedMap.skip_next(edit self) {
   require @is_in_pass()
@@ -372,6 +381,18 @@ pub fn VisitedMap.scope<K: Key + Copy + Owned, S: Owned, R: Owned, E>(
   }
 
   @enter(key)
+  @run_and_leave(body)
+}
+
+// Like `scope`, for the scope that has this name. It moves here as it does for `enter_named`.
+pub fn VisitedMap.named_scope<K: Key + Copy + Owned, S: Owned, R: Owned, E>(
+  edit self,
+  take name: K,
+  body: fn(edit VisitedMap<K, S>) -> R fails E,
+) -> R fails DuplicateKey<K> | E {
+  require @is_in_pass()
+
+  @enter_named(name)
   @run_and_leave(body)
 }
 

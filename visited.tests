@@ -446,10 +446,13 @@ test "calls that are out of order panic, and don't expire anything by a guess" {
 table Call      | needs_pass: Bool {
   enter         | true
   enter_next    | true
+  enter_named   | true
   skip          | true
   skip_next     | true
+  skip_named    | true
   scope         | true
   next_scope    | true
+  named_scope   | true
   state         | true
   keep_contents | true
   set_grace     | true
@@ -465,10 +468,13 @@ fn make_call(edit map: Counts, call: Call) {
   match call {
     :enter => map.enter("a")
     :enter_next => map.enter_next()
+    :enter_named => map.enter_named("a")
     :skip => map.skip("a")
     :skip_next => map.skip_next()
+    :skip_named => map.skip_named("a")
     :scope => map.scope("a", _ => {})
     :next_scope => map.next_scope(_ => {})
+    :named_scope => map.named_scope("a", _ => {})
     :state => _ = map.state(() => 0)
     :keep_contents => map.keep_contents()
     :set_grace => map.set_grace(1)
@@ -538,12 +544,15 @@ fn make_escape(edit map: Counts, escape: Escape) {
   }
 }
 
-type Runner = run_pass | scope | next_scope
+type Runner = run_pass | scope | next_scope | named_scope
 
 // Runs a body, and catches its failure.
 fn run_by<E>(edit map: Counts, runner: Runner, body: fn(edit Counts) fails E) {
   if runner is :run_pass {
     _ = map.run_pass(body) catch _ {}
+  } else if runner is :named_scope {
+    map.begin_pass()
+    map.named_scope("a", body) catch _ {}
   } else {
     map.begin_pass()
     in_scope(edit map, runner is :scope, body) catch _ {}

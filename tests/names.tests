@@ -92,6 +92,15 @@ test "a dragged tab takes its states along, whichever dock comes first" {
   expect place_of(map, "doc") == "/right/@doc"
 }
 
+test "a tab that's skipped in a new dock outlives its old one" {
+  var map = docked_left()
+  map.begin_pass()
+  map.enter("right")
+  map.skip_named("doc")
+  expect finish(edit map) == "/left=7"
+  expect map.get(steps("/right/@doc/scroll")) == 40
+}
+
 test "a tab moves out of a skipped dock, and back" {
   var map = docked_left()
   map.begin_pass()
@@ -103,6 +112,26 @@ test "a tab moves out of a skipped dock, and back" {
   show_doc(edit map, "left")
   show_empty(edit map, "right")
   expect finish(edit map) == ""
+}
+
+test "a name that's used twice anywhere is reported, and nothing moves" {
+  var map = docked_left()
+  map.begin_pass()
+  go(edit map, "left/@doc")
+  expect map.enter_named("doc") fails DuplicateKey(twice) and twice.path == steps("/left/@doc/@doc")
+  go(edit map, "scroll")
+  for _ in 0..2 { map.leave() }
+  make(edit map, "doc", 9)
+  leave_all(edit map)
+
+  map.enter("right")
+  refusal = DuplicateKey { path: steps("/right/@doc") }
+  expect map.enter_named("doc") fails refusal
+  expect map.skip_named("doc") fails refusal
+  expect map.named_scope("doc", _ => panic("this body isn't run")) fails refusal
+  expect map.path() == steps("/right")
+  expect finish(edit map) == ""
+  expect place_of(map, "doc") == "/left/@doc" and map.get(steps("/left/doc")) == 9
 }
 
 test "the inner of two named scopes can become the outer" {
@@ -184,6 +213,58 @@ test "named scopes aren't counted among siblings without keys" {
   show_doc(edit map, "")
   map.enter_next()
   expect map.path() == [:nth(0)]
+}
+
+data GaveUp {}
+
+test "a named scope whose body fails has still moved, and keeps its contents" {
+  var map = docked_left()
+  map.begin_pass()
+  map.enter("right")
+  expect map.named_scope("doc", _ => fail GaveUp {}) fails GaveUp {}
+  expect map.path() == steps("/right")
+  expect finish(edit map) == "/left=7" and map.get(steps("/right/@doc/scroll")) == 40
+}
+
+test "a body that fails before it fetches a named scope doesn't save it" {
+  var map = docked_left()
+  map.begin_pass()
+  show_empty(edit map, "left")
+  expect map.scope("right", _ => fail GaveUp {}) fails GaveUp {}
+  expect finish(edit map) == "/left/@doc/scroll=40 /left/@doc=1"
+}
+
+test "a name that's carried along in a skipped scope can still be used in that pass" {
+  var map = Docks.new()
+  map.begin_pass()
+  make(edit map, "left/@group/@doc", 1)
+  expect finish(edit map) == ""
+
+  map.begin_pass()
+  map.skip_named("group")
+  expect place_of(map, "doc") == "/@group/@doc" and find(edit map, "right/@doc") == 1
+  expect finish(edit map) == ""
+}
+
+unique type Texture { id: Int }
+
+test "a state that can't be copied moves too" {
+  var map = VisitedMap<Text, Texture>.new(), made = 0
+  for dock in ["left", "right"] {
+    lapsed = map.run_pass((edit window) => window.scope(dock, (edit tabs) => {
+      tabs.named_scope("doc", (edit tab) => {
+        _ = tab.state(() => {
+          made += 1
+          Texture { id: 9 }
+        })
+      })
+    }))
+
+    expect lapsed.is_empty()
+  }
+
+  expect made == 1
+  expect map.clear().map(entry => "{path_text(entry.path)}={entry.state.id}") == ["/right/@doc=9"]
 }
 
 expect "{DuplicateKey<Text> { path: steps("/right/@doc") }}"
