@@ -4,7 +4,7 @@
 import random
 import visited { DuplicateKey, Lapsed, Step, VisitedMap }
 
-// With only three keys, random calls often use the same one.
+// With only three keys, which are the names too, random calls often use the same one.
 type Name = red | green | blue
 type Route = List<Step<Name>>
 type Grace = Int where 0 <= it <= 3
@@ -16,6 +16,9 @@ data Model {
   current: Route = [],
   visited: List<Route> = [[]],
   kept: List<Route> = [],
+
+  // The paths that this pass has moved entries from.
+  vacated: List<Route> = [],
 }
 
 fn is_within(path: Route, outer: Route) -> Bool { path.first_items(outer.size) == outer[..] }
@@ -30,10 +33,27 @@ fn Model.next_step(self) -> Step<Name> {
   :nth(@visited.count(path => path.last() is some(:nth(_)) and parent_of(path) == @current))
 }
 
+fn Model.path_of_name(self, name: Name) -> Route? {
+  (try @entries.first_where(entry => entry.path.last() == :name(name))).path
+}
+
+fn Model.move(edit self, from: Route, to: Route) {
+  for edit entry in @entries {
+    if not is_within(entry.path, from) { continue }
+    @vacated.push(entry.path)
+    entry.path = to + entry.path[from.size..]
+  }
+}
+
 // If the pass has been there already, this returns the path that it should report.
 fn Model.enter(edit self, step: Step<Name>) -> Route? {
   path = @current + [step]
   if @visited.has(path) { return path }
+  if step is :name(name) {
+    if @visited.any(other => other.last() == step) { return path }
+    if @path_of_name(name) is some(from) { @move(from, path) }
+  }
+
   if not @entries.any(entry => entry.path == path) { @entries.push(Entry { path }) }
   @entry(path).missed = 0
   @visited.push(path)
@@ -77,14 +97,17 @@ fn Model.end_pass(edit self) -> List<Entry> {
 type Call =
   | enter(Name)
   | enter_next
+  | enter_named(Name)
   | skip(Name)
   | skip_next
+  | skip_named(Name)
   | leave
   | state
   | keep_contents
   | set_grace(Grace)
   | scope(Name, Body)
   | next_scope(Body)
+  | named_scope(Name, Body)
 
 // A body catches the failures of the bodies inside it, unless they've abandoned the pass. It only
 // leaves the scopes that are still open if it's going to return.
@@ -150,6 +173,10 @@ fn Trial.make_call(edit self, edit map: Numbers, call: Call) fails GaveUp {
   match call {
     :enter(name) => expect repeated_path(() => map.enter(name)) == @model.enter(:key(name))
     :skip(name) => expect repeated_path(() => map.skip(name)) == @model.skip(:key(name))
+    :enter_named(name) =>
+      expect repeated_path(() => map.enter_named(name)) == @model.enter(:name(name))
+    :skip_named(name) =>
+      expect repeated_path(() => map.skip_named(name)) == @model.skip(:name(name))
     :enter_next => {
       expect @model.enter(@model.next_step()) is none
       map.enter_next()
@@ -173,6 +200,7 @@ fn Trial.make_call(edit self, edit map: Numbers, call: Call) fails GaveUp {
     }
     :scope(name, body) => @run_scope(edit map, :key(name), body)
     :next_scope(body) => @run_scope(edit map, @model.next_step(), body)
+    :named_scope(name, body) => @run_scope(edit map, :name(name), body)
   }
 }
 
@@ -182,7 +210,7 @@ fn Trial.run_scope(edit self, edit map: Numbers, step: Step<Name>, body: Body) f
   match step {
     :key(name) => map.scope(name, (edit inner) => @run_body(edit inner, body))
     :nth(_) => map.next_scope((edit inner) => @run_body(edit inner, body))
-    :name(_) => panic("no call takes a name yet")
+    :name(name) => map.named_scope(name, (edit inner) => @run_body(edit inner, body))
   } catch failure {
     match failure {
       DuplicateKey(duplicate) => expect duplicate.path == repeated
@@ -218,6 +246,10 @@ fn Trial.ask_for_state(edit self, edit map: Numbers) {
 
 fn Trial.check_states(self, map: Numbers) {
   for entry in @model.entries { expect map.get(entry.path) == entry.state }
+  for name in Name.all { expect map.path_of_name(name) == @model.path_of_name(name) }
+  for path in @model.vacated {
+    expect map.get(path) is none or @model.entries.any(entry => entry.path == path)
+  }
 }
 
 fn Trial.check_lapsed(edit self, map: Numbers, lapsed: [Lapsed<Name, Int>], entries: [Entry]) {
@@ -247,44 +279,57 @@ test "the map agrees with the model" (events: List<Event>) { check_against_model
 // Generated lists are short, and seldom return to a nested scope. These are shaped like real
 // passes.
 test "the map agrees with the model over many passes" (seed: u64) {
+  check_against_model(random_passes(seed, has_names: false))
+}
+
+test "the map agrees with the model over many passes that move named scopes" (seed: u64) {
+  check_against_model(random_passes(seed, has_names: true))
+}
+
+fn random_passes(seed: u64, has_names: Bool) -> List<Event> {
   var rng = random.new(seed), events = List<Event>()
   for _ in 0..25 {
-    body = random_body(edit rng, 3)
+    body = random_body(edit rng, 3, has_names)
     events.push(if rng.below(2) == 0 { :pass_by_hand(body) } else { :run_pass(body) })
   }
 
-  check_against_model(events)
+  events
 }
 
 // A body that gives up does so partway, perhaps inside scopes that it entered by hand.
-fn random_body(edit rng: random.Rng, levels: Int) -> Body {
+fn random_body(edit rng: random.Rng, levels: Int, has_names: Bool) -> Body {
   var calls = List<Call>()
-  add_scope_body(edit calls, edit rng, levels)
+  add_scope_body(edit calls, edit rng, levels, has_names)
   if rng.below(5) > 0 { return Body { calls, ending: :return_normally } }
   calls.truncate(rng.below(calls.size + 1))
   Body { calls, ending: if rng.below(6) == 0 { :abandon_and_give_up } else { :give_up } }
 }
 
-fn add_scope_body(edit calls: List<Call>, edit rng: random.Rng, levels: Int) {
+fn add_scope_body(edit calls: List<Call>, edit rng: random.Rng, levels: Int, has_names: Bool) {
   if rng.below(4) > 0 { calls.push(:state) }
   if rng.below(4) == 0 { calls.push(:set_grace(rng.below(4))) }
   if levels == 0 { return }
   var used = List<Name>()
   for _ in 0..rng.below(6) {
     name = Name.all[rng.below(3)]
-    call: Call = match rng.below(10) {
+    call: Call = match rng.below(if has_names { 14 } else { 10 }) {
       0 => :skip(name)
       1 => :skip_next
       2 => :keep_contents
       3 => :enter_next
-      4 => :next_scope(random_body(edit rng, levels - 1))
-      5 | 6 => :scope(name, random_body(edit rng, levels - 1))
+      4 => :next_scope(random_body(edit rng, levels - 1, has_names))
+      5 | 6 => :scope(name, random_body(edit rng, levels - 1, has_names))
+      10 => :skip_named(name)
+      11 | 12 => :named_scope(name, random_body(edit rng, levels - 1, has_names))
+      13 => :enter_named(name)
       else => :enter(name)
     }
 
     calls.push(call)
-    if call is :enter_next or (call is :enter(_) and not used.has(name)) {
-      add_scope_body(edit calls, edit rng, levels - 1)
+
+    // If a name is refused, its calls are made in the scope around it, which is a fair pass too.
+    if call is :enter_next | :enter_named(_) or (call is :enter(_) and not used.has(name)) {
+      add_scope_body(edit calls, edit rng, levels - 1, has_names)
       calls.push(:leave)
     }
 
