@@ -135,7 +135,8 @@ fn Tree.child_at(self, id: ScopeId<K, S>, position: Int) -> ScopeId<K, S> {
   @scopes.at(id).children.value_at(position)
 }
 
-fn Tree.child(self, id: ScopeId<K, S>, step: Step<K>) -> ScopeId<K, S>? {
+// `get` is a tenth slower if this is left as a call.
+inline fn Tree.child(self, id: ScopeId<K, S>, step: Step<K>) -> ScopeId<K, S>? {
   proved require @has(id)
 
   claim never panics

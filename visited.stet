@@ -312,14 +312,13 @@ pub fn VisitedMap.end_pass(edit self) -> List<Lapsed<K, S>> {
   proof spares_visited_and_skipped(before)
   scope = @open.pop() else panic("a pass is open")
   note_missed(@tree, @pass, scope, edit @missed)
-  @missed.retain(id => @tree.visits(id).last_pass != @pass)
   spec missed = @missed
   prove every id: ScopeId<K, S> {
     missed.has(id) == (before.tree.has(id) and before.is_missed(before.tree.path_of(id)))
   }
 
   proof missed_are_apart(before, missed)
-  lapsed = expire(edit @tree, @missed)
+  lapsed = expire(edit @tree, @pass, @missed)
   @missed.clear()
   prove every path: List<Step<K>> {
     before.is_lapsing(path) == is_doomed(before.tree, missed, path)
@@ -598,9 +597,11 @@ fn note_missed<K: Key + Copy + Owned, S: Owned>(
   }
 }
 
-// Uses up one pass of each missed scope's grace, or removes the scope if it has none left.
+// Uses up one pass of each missed scope's grace, or removes the scope if it has none left. One
+// that the pass has since visited under another parent wasn't missed after all.
 fn expire<K: Key + Copy + Owned, S: Owned>(
   edit scopes: Tree<K, S>,
+  pass: Int,
   missed: [ScopeId<K, S>],
 ) -> List<Lapsed<K, S>> {
   proved require missed.all_distinct(id => id) and not missed.has(scopes.root)
@@ -619,6 +620,7 @@ fn expire<K: Key + Copy + Owned, S: Owned>(
     prove not is_doomed(old scopes, missed[..done], (old scopes).path_of(id))
     visits = scopes.visits(id)
     prove (old scopes).visits_of(id) == visits and scopes.path_of(id) == (old scopes).path_of(id)
+    if visits.last_pass == pass { continue }
     if visits.missed < visits.grace {
       scopes.set_visits(id, Visits { ..visits, missed: visits.missed + 1 })
       prove every path: List<Step<K>> {
