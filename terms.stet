@@ -14,6 +14,20 @@ pub spec fn VisitedMap.current_path(self) -> [Step<K>] {
   if @open.last() is some(scope) { @tree.path_of(scope.id) } else { [] }
 }
 
+// What `path_of_name` returns, which is the path of the one scope that has this name.
+pub spec fn VisitedMap.place_of(self, name: K) -> [Step<K>]? {
+  claim every path: List<Step<K>> {
+    (result == path) == (@visits_at(path) is not none and path.last() == :name(name))
+  }
+
+  @tree.path_of(try @tree.named(name))
+}
+
+// The latest pass has entered or skipped this name, anywhere.
+pub spec fn VisitedMap.has_used(self, name: K) -> Bool {
+  @place_of(name) is some(path) and @was_visited(path)
+}
+
 // No other pass has begun, and no other body has begun or ended.
 internal spec fn VisitedMap.is_in_same_pass(self, before: VisitedMap<K, S>) -> Bool {
   @pass == before.pass and @held == before.held
@@ -23,6 +37,9 @@ internal spec fn VisitedMap.is_in_same_pass(self, before: VisitedMap<K, S>) -> B
 internal spec fn VisitedMap.is_in_same_body(self, before: VisitedMap<K, S>) -> Bool {
   @is_in_pass() and @is_in_same_pass(before)
 }
+
+// What `end_pass` requires.
+internal spec fn VisitedMap.can_end_pass(self) -> Bool { @open.size == 1 and @held.depth == 0 }
 
 // Nothing differs but which body is running.
 internal spec fn VisitedMap.has_only_changed_body(self, before: VisitedMap<K, S>) -> Bool {
@@ -84,6 +101,67 @@ spec fn VisitedMap.has_only_skipped(self, before: VisitedMap<K, S>, path: [Step<
       missed: 0,
       grace,
     })
+}
+
+// The scope that has this name is now at `to`. It's visited, with no misses and the grace that it
+// had. Everything inside it has come along, with its state, its grace and its misses, and nothing
+// is left where it was. No other scope has changed.
+internal spec fn VisitedMap.has_only_fetched(
+  self,
+  before: VisitedMap<K, S>,
+  name: K,
+  to: [Step<K>],
+  keeps_contents: Bool,
+) -> Bool {
+  from = before.place_of(name) else to
+  grace = before.visits_at(from)?.grace else 0
+  @visits_at(to) == Visits { last_pass: @pass, keeps_contents, missed: 0, grace }
+    and every path: List<Step<K>> {
+      if to.is_prefix_of(path) {
+        identical(@state_at(path), before.state_at(from + path[to.size..]))
+          and (path == to or @visits_at(path) == before.visits_at(from + path[to.size..]))
+      } else if from.is_prefix_of(path) {
+        @visits_at(path) is none and @state_at(path) is none
+      } else {
+        identical(@state_at(path), before.state_at(path))
+          and @visits_at(path) == before.visits_at(path)
+      }
+    }
+}
+
+// What any calls in one pass keep to. No scope is lost, and none loses its state or its visit. Only
+// scopes that are now visited have been added or changed, and only named ones have a new parent.
+// This follows scopes by their ids, so it holds however their paths have changed.
+internal spec fn VisitedMap.keeps_scopes(self, before: VisitedMap<K, S>) -> Bool {
+  scopes_are_kept(@tree, before.tree, @pass)
+}
+
+spec fn scopes_are_kept<K: Key + Copy + Owned, S: Owned>(
+  now: Tree<K, S>,
+  then: Tree<K, S>,
+  pass: Int,
+) -> Bool {
+  now.root == then.root
+    and (every id: ScopeId<K, S> {
+      if then.has(id) {
+        now.has(id)
+          and now.step_of(id) == then.step_of(id)
+          and (then.state_of(id) is none or identical(now.state_of(id), then.state_of(id)))
+          and (then.step_of(id) is some(:name(_)) or now.parent_of(id) == then.parent_of(id))
+      }
+    })
+    and (every id: ScopeId<K, S> {
+      if is_visited(then, pass, id) {
+        is_visited(now, pass, id) and now.path_of(id) == then.path_of(id)
+      }
+    })
+    and every id: ScopeId<K, S> {
+      if not is_visited(now, pass, id) {
+        now.visits_of(id) == then.visits_of(id)
+          and now.parent_of(id) == then.parent_of(id)
+          and identical(now.state_of(id), then.state_of(id))
+      }
+    }
 }
 
 // The scopes that were open inside `outer` now keep their contents, and nothing else has changed.

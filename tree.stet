@@ -32,9 +32,6 @@ pub type Scope<K: Key + Copy + Owned, S: Owned> {
   children: Map<Step<K>, Id<Scope<K, S>>> = Map(),
   visits: Visits = Visits {},
   state: S? = none,
-
-  // The code finds this by following the links.
-  path: ProofOnly<List<Step<K>>>,
 }
 
 type Link<K: Key + Copy + Owned, S: Owned> { parent: Id<Scope<K, S>>, step: Step<K> }
@@ -46,15 +43,18 @@ pub type Tree<K: Key + Copy + Owned, S: Owned> {
   scopes: IdMap<Scope<K, S>>,
   pub readonly root: ScopeId<K, S>,
   names: Map<K, ScopeId<K, S>> = Map(),
+
+  // The code finds a path by following the links.
+  paths: ProofOnly<Paths<K, S>> = proof_only(:empty),
 }
-  claim @scopes.get(@root) is some(scope) and scope.link is none and scope.path.size == 0
+  claim @scopes.get(@root) is some(scope) and scope.link is none and @paths.of(@root).size == 0
   // Every other scope is listed by its parent, and its path is one step longer.
   claim every id: ScopeId<K, S> {
     if id != @root and @scopes.get(id) is some(scope) {
       scope.link is some(link)
         and @scopes.get(link.parent) is some(parent)
         and parent.children.get(link.step) == id
-        and scope.path == parent.path + [link.step]
+        and @paths.of(id) == @paths.of(link.parent) + [link.step]
     }
   }
   // Every child that's listed exists, and links back.
@@ -65,10 +65,18 @@ pub type Tree<K: Key + Copy + Owned, S: Owned> {
       }
     }
   }
+  // Each name leads to a scope that has it, and every named scope is found that way. So no two
+  // scopes have the same name.
+  claim every name: K {
+    if @names.get(name) is some(id) { @scopes.get(id)?.link?.step == :name(name) }
+  }
+  claim every id: ScopeId<K, S> {
+    if @scopes.get(id)?.link?.step is some(:name(name)) { @names.get(name) == id }
+  }
 
 pub fn Tree.new() -> Tree<K, S> {
   var scopes = IdMap.new<Scope<K, S>>()
-  root = scopes.add(Scope { link: none, path: proof_only([]) })
+  root = scopes.add(Scope { link: none })
   Tree { scopes, root }
 }
 
@@ -81,6 +89,10 @@ pub fn Tree.set_state(edit self, id: ScopeId<K, S>, take state: S) {
   claim @has_same_shape(old self)
   claim every other: ScopeId<K, S> { @visits_of(other) == (old self).visits_of(other) }
   claim identical(@state_at(@path_of(id)), some(old state))
+  claim every other: ScopeId<K, S> {
+    other == id or identical(@state_of(other), (old self).state_of(other))
+  }
+
   claim every path: List<Step<K>> {
     path == @path_of(id) or identical(@state_at(path), (old self).state_at(path))
   }
@@ -103,6 +115,7 @@ pub fn Tree.set_visits(edit self, id: ScopeId<K, S>, visits: Visits) {
 
   claim never panics
   claim @has_same_shape(old self) and @has_same_states(old self)
+  claim @has_every_scope(old self)
   claim @visits_of(id) == visits
   claim every other: ScopeId<K, S> {
     other == id or @visits_of(other) == (old self).visits_of(other)
@@ -144,17 +157,33 @@ inline fn Tree.child(self, id: ScopeId<K, S>, step: Step<K>) -> ScopeId<K, S>? {
   try @scopes.at(id).children.get(step)
 }
 
-pub fn Tree.named(self, name: K) -> ScopeId<K, S>? { try @names.get(name) }
+pub fn Tree.named(self, name: K) -> ScopeId<K, S>? {
+  claim never panics
+  claim every id: ScopeId<K, S> { (result == id) == (@step_of(id) == :name(name)) }
+
+  try @names.get(name)
+}
 
 // Makes a named scope a child of `parent`, which mustn't be inside it. Its contents are linked to
 // it and not to their paths, so they come along at no cost.
 pub fn Tree.move(edit self, id: ScopeId<K, S>, parent: ScopeId<K, S>) {
   require @scopes.has(id) and @scopes.has(parent)
+  proved require @step_of(id) is some(:name(_)) and not @path_of(id).is_prefix_of(@path_of(parent))
+
+  spec before = old self
+
+  claim never panics
+  claim @has_only_moved(before, id, parent)
+  claim @has_moved_paths(before, before.path_of(id), @path_of(id)) by {
+    paths_lead_to_moved_scopes(self, before, id, parent)
+  }
 
   link = @scopes.at(id).link else panic("the root has no name")
   if link.parent == parent { return }
   @scopes.at(link.parent).children.swap_remove(link.step)
   @scopes.at(parent).children[link.step] = id
+  @paths = proof_only(@paths.with_move(before.path_of(id), before.path_of(parent) + [link.step]))
+  proof paths_follow_links(before, id, parent, link.step)
   @scopes.at(id).link = Link { parent, step: link.step }
 }
 
@@ -167,10 +196,12 @@ pub fn Tree.child_or_insert(
   guess: Size,
 ) -> ScopeId<K, S> {
   require @scopes.has(parent)
+  proved require if step is :name(name) and @named(name) is some(id) { @parent_of(id) == parent }
 
   spec before = old self
 
   claim never panics
+  claim @has_every_scope(before) and @step_of(result) == step
   claim @root == before.root and result != @root and @has_same_states(before)
   claim @parent_of(result) == parent and @child_of(parent, step) == result
   claim @path_of(result) == before.path_of(parent) + [step]
@@ -203,8 +234,8 @@ pub fn Tree.child_or_insert(
   children = @scopes.at(parent).children
   if guess < children.size and children.key_at(guess) == step { return @child_at(parent, guess) }
   if @child(parent, step) is some(child) { return child }
-  child =
-    @scopes.add(Scope { link: Link { parent, step }, path: proof_only(@path_of(parent) + [step]) })
+  child = @scopes.add(Scope { link: Link { parent, step } })
+  @paths = proof_only(@paths.with_path(child, before.path_of(parent) + [step]))
   @scopes.at(parent).children[step] = child
   if step is :name(name) { @names[name] = child }
   prove child != @root and not before.has(child) and @has(child)
@@ -258,7 +289,7 @@ pub fn Tree.remove(edit self, top: ScopeId<K, S>, edit lapsed: List<Lapsed<K, S>
   }
 
   claim every id: ScopeId<K, S> {
-    if @has(id) and top != @root { not top_path.is_prefix_of(@path_of(id)) }
+    if @has(id) and id != @root { not top_path.is_prefix_of(@path_of(id)) }
   }
 
   claim every path: List<Step<K>> {
@@ -291,17 +322,20 @@ pub fn Tree.remove(edit self, top: ScopeId<K, S>, edit lapsed: List<Lapsed<K, S>
       if (old self).accounts_for(start, old lapsed) { @accounts_for(start, lapsed) }
     }
 
-    decreases (@scopes.size(), @count_deeper(@path_of(id).size))
+    decreases (@scopes.size(), @paths.size_limit() - @path_of(id).size)
 
     count = @child_count(id)
     if count > 0 {
       id = @child_at(id, count - 1)
-      proof fewer_are_deeper(self, id)
       continue
     }
 
     @hand_back(id, edit lapsed)
-    if id == @root { return }
+    if id == @root {
+      proof only_root_is_left(self)
+      return
+    }
+
     prove @path_of(top) == top_path
     parent = @remove_leaf(id)
     if id == top {
@@ -378,6 +412,12 @@ pub spec fn Tree.parent_of(self, id: ScopeId<K, S>) -> ScopeId<K, S>? {
   (try (try @scopes.get(id)).link).parent
 }
 
+pub spec fn Tree.step_of(self, id: ScopeId<K, S>) -> Step<K>? {
+  (try (try @scopes.get(id)).link).step
+}
+
+pub spec fn Tree.state_of(self, id: ScopeId<K, S>) -> S? { (try @scopes.get(id)).state }
+
 pub spec fn Tree.child_of(self, id: ScopeId<K, S>, step: Step<K>) -> ScopeId<K, S>? {
   try (try @scopes.get(id)).children.get(step)
 }
@@ -385,7 +425,7 @@ pub spec fn Tree.child_of(self, id: ScopeId<K, S>, step: Step<K>) -> ScopeId<K, 
 pub spec fn Tree.visits_of(self, id: ScopeId<K, S>) -> Visits? { (try @scopes.get(id)).visits }
 
 pub spec fn Tree.path_of(self, id: ScopeId<K, S>) -> [Step<K>] {
-  if @scopes.get(id) is some(scope) { scope.path } else { [] }
+  if @scopes.has(id) { @paths.of(id) } else { [] }
 }
 
 // The one scope that has this path, if there is one.
@@ -412,6 +452,7 @@ pub spec fn Tree.has_same_shape(self, before: Tree<K, S>) -> Bool {
   @root == before.root
     and (every id: ScopeId<K, S> { @has(id) == before.has(id) })
     and (every id: ScopeId<K, S> { @parent_of(id) == before.parent_of(id) })
+    and (every id: ScopeId<K, S> { @step_of(id) == before.step_of(id) })
     and (every id: ScopeId<K, S> { @path_of(id) == before.path_of(id) })
     and (every id: ScopeId<K, S> {
       every step: Step<K> { @child_of(id, step) == before.child_of(id, step) }
@@ -419,12 +460,65 @@ pub spec fn Tree.has_same_shape(self, before: Tree<K, S>) -> Bool {
     and every path: List<Step<K>> { @locate(path) == before.locate(path) }
 }
 
+// Each scope that `before` had is still here, with its step and its state.
+pub spec fn Tree.has_every_scope(self, before: Tree<K, S>) -> Bool {
+  @root == before.root and every id: ScopeId<K, S> {
+    if before.has(id) {
+      @has(id)
+        and @step_of(id) == before.step_of(id)
+        and identical(@state_of(id), before.state_of(id))
+    }
+  }
+}
+
+// What becomes of a path when the scope at `from` moves to `to`.
+pub spec fn moved_path<K: Key + Copy + Owned>(
+  path: [Step<K>],
+  from: [Step<K>],
+  to: [Step<K>],
+) -> [Step<K>] {
+  if from.is_prefix_of(path) { to + path[from.size..] } else { path }
+}
+
+// One scope has a new parent. Nothing else differs, apart from the paths of those inside it.
+pub spec fn Tree.has_only_moved(
+  self,
+  before: Tree<K, S>,
+  moved: ScopeId<K, S>,
+  parent: ScopeId<K, S>,
+) -> Bool {
+  step = before.step_of(moved) else return false
+  @has_every_scope(before)
+    and (every id: ScopeId<K, S> { @visits_of(id) == before.visits_of(id) })
+    and (every id: ScopeId<K, S> {
+      @parent_of(id) == if id == moved { some(parent) } else { before.parent_of(id) }
+    })
+    and every id: ScopeId<K, S> {
+      @path_of(id)
+        == moved_path(before.path_of(id), before.path_of(moved), before.path_of(parent) + [step])
+    }
+}
+
+// The scopes that were at `from` and below it are now at `to` and below it, and no others have
+// moved.
+pub spec fn Tree.has_moved_paths(self, before: Tree<K, S>, from: [Step<K>], to: [Step<K>]) -> Bool {
+  every path: List<Step<K>> {
+    if to.is_prefix_of(path) {
+      @locate(path) == before.locate(from + path[to.size..])
+    } else if from.is_prefix_of(path) {
+      @locate(path) is none
+    } else {
+      @locate(path) == before.locate(path)
+    }
+  }
+}
+
 // The scope is in both trees, and at most its children differ.
 pub spec fn Tree.has_same_scope(self, before: Tree<K, S>, id: ScopeId<K, S>) -> Bool {
   @scopes.get(id) is some(now)
     and before.scopes.get(id) is some(then)
     and now.link == then.link
-    and now.path == then.path
+    and @paths.of(id) == before.paths.of(id)
     and now.visits == then.visits
     and identical(now.state, then.state)
 }
@@ -434,7 +528,7 @@ pub spec fn Tree.has_only_lost_scopes(self, before: Tree<K, S>) -> Bool {
     if @scopes.get(id) is some(now) {
       before.scopes.get(id) is some(then)
         and now.link == then.link
-        and now.path == then.path
+        and @paths.of(id) == before.paths.of(id)
         and now.visits == then.visits
     }
   }

@@ -99,6 +99,10 @@ pub fn VisitedMap.get(self, path: [Step<K>]) -> edit S? { @tree.state(try @tree.
 // Returns the present path of the scope that has this name. Like `get`, this doesn't count as a
 // visit, and also works between passes.
 pub fn VisitedMap.path_of_name(self, name: K) -> List<Step<K>>? {
+  claim never panics
+  claim terminates
+  claim result == @place_of(name)
+
   @tree.path(try @tree.named(name))
 }
 
@@ -108,6 +112,7 @@ pub fn VisitedMap.begin_pass(edit self) {
 
   claim never panics except [out_of_pass_numbers]
   claim terminates
+  claim @keeps_scopes(old self)
   claim @open.size == 1 and @held.depth == 0
   claim @has_same_states(old self) and @current_path().size == 0
   claim every path: List<Step<K>> { @was_visited(path) == (path.size == 0) }
@@ -128,6 +133,7 @@ pub fn VisitedMap.enter(edit self, take key: K) fails DuplicateKey<K> {
 
   claim never panics
   claim terminates
+  claim @keeps_scopes(old self)
   claim @open.size == old @open.size + Int(succeeds)
   claim fails == (old self).was_visited(inner)
   claim if fails DuplicateKey { path } { path == inner }
@@ -148,6 +154,21 @@ pub fn VisitedMap.enter(edit self, take key: K) fails DuplicateKey<K> {
 pub fn VisitedMap.enter_named(edit self, take name: K) fails DuplicateKey<K> {
   require @is_in_pass()
 
+  spec inner = (old self).current_path() + [:name(old name)]
+
+  claim never panics
+  claim terminates
+  claim @keeps_scopes(old self)
+  claim @open.size == old @open.size + Int(succeeds)
+  claim fails == (old self).has_used(old name)
+  claim if fails DuplicateKey { path } { path == inner }
+  claim @pass == old @pass
+  claim if succeeds {
+    @current_path() == inner and @has_only_fetched(old self, old name, inner, keeps_contents: false)
+  } else {
+    identical(self, old self)
+  }
+
   step: Step<K> = :name(name)
   if not @enter_step(step) { fail DuplicateKey { path: @path() + [step] } }
 }
@@ -161,6 +182,7 @@ pub fn VisitedMap.enter_next(edit self) {
 
   claim never panics
   claim terminates
+  claim @keeps_scopes(old self)
   claim @open.size == old @open.size + 1
   claim @has_same_states(old self) and @pass == old @pass
   claim @current_path() == inner and @has_only_visited(old self, inner)
@@ -194,7 +216,7 @@ pub fn VisitedMap.state<K: Key + Copy + Owned, S: Owned, E>(
   require @is_in_pass()
 
   id = @current().id
-  if @tree.state(id) is none { @tree.set_state(id, make()) }
+  if @tree.state(id) is none { @set_state(make()) }
   @tree.state(id) else panic("the state was just stored")
 }
 
@@ -206,6 +228,7 @@ pub fn VisitedMap.keep_contents(edit self) {
 
   claim never panics
   claim terminates
+  claim @keeps_scopes(old self)
   claim @has_same_states(old self) and @pass == old @pass and identical(@open, old @open)
   claim (old self).visits_at(@current_path()) is some(visits)
     and @has_only_set(old self, @current_path(), Visits { ..visits, keeps_contents: true })
@@ -222,6 +245,7 @@ pub fn VisitedMap.skip(edit self, take key: K) fails DuplicateKey<K> {
 
   claim never panics
   claim terminates
+  claim @keeps_scopes(old self)
   claim @open.size == old @open.size
   claim fails == (old self).was_visited(inner)
   claim if fails DuplicateKey { path } { path == inner }
@@ -236,6 +260,21 @@ pub fn VisitedMap.skip(edit self, take key: K) fails DuplicateKey<K> {
 pub fn VisitedMap.skip_named(edit self, take name: K) fails DuplicateKey<K> {
   require @is_in_pass()
 
+  spec inner = (old self).current_path() + [:name(old name)]
+
+  claim never panics
+  claim terminates
+  claim @keeps_scopes(old self)
+  claim @open.size == old @open.size
+  claim fails == (old self).has_used(old name)
+  claim if fails DuplicateKey { path } { path == inner }
+  claim @pass == old @pass and @current_path() == (old self).current_path()
+  claim if succeeds {
+    @has_only_fetched(old self, old name, inner, keeps_contents: true)
+  } else {
+    identical(self, old self)
+  }
+
   @enter_named(name)
   @keep_contents()
   @leave()
@@ -249,6 +288,7 @@ pub fn VisitedMap.skip_next(edit self) {
 
   claim never panics
   claim terminates
+  claim @keeps_scopes(old self)
   claim @open.size == old @open.size
   claim @has_only_skipped(old self, inner)
 
@@ -266,6 +306,7 @@ pub fn VisitedMap.set_grace(edit self, passes: Int) {
 
   claim never panics
   claim terminates
+  claim @keeps_scopes(old self)
   claim @has_same_states(old self) and @pass == old @pass and identical(@open, old @open)
   claim (old self).visits_at(@current_path()) is some(visits)
     and @has_only_set(old self, @current_path(), Visits { ..visits, grace: passes })
@@ -314,14 +355,15 @@ pub fn VisitedMap.end_pass(edit self) -> List<Lapsed<K, S>> {
   note_missed(@tree, @pass, scope, edit @missed)
   spec missed = @missed
   prove every id: ScopeId<K, S> {
-    missed.has(id) == (before.tree.has(id) and before.is_missed(before.tree.path_of(id)))
+    (missed.has(id) and not is_visited(before.tree, @pass, id))
+      == (before.tree.has(id) and before.is_missed(before.tree.path_of(id)))
   }
 
   proof missed_are_apart(before, missed)
   lapsed = expire(edit @tree, @pass, @missed)
   @missed.clear()
   prove every path: List<Step<K>> {
-    before.is_lapsing(path) == is_doomed(before.tree, missed, path)
+    before.is_lapsing(path) == is_doomed(before.tree, @pass, missed, path)
   }
 
   lapsed
@@ -391,6 +433,17 @@ pub fn VisitedMap.named_scope<K: Key + Copy + Owned, S: Owned, R: Owned, E>(
 ) -> R fails DuplicateKey<K> | E {
   require @is_in_pass()
 
+  spec inner = (old self).current_path() + [:name(old name)]
+
+  claim if succeeds {
+    @open.size == old @open.size and @held.depth == old @held.depth
+  }
+
+  claim @is_back_from_body(old self, has_failed: fails)
+  claim if (old self).has_used(old name) {
+    fails DuplicateKey { path } and path == inner and identical(self, old self)
+  }
+
   @enter_named(name)
   @run_and_leave(body)
 }
@@ -433,6 +486,16 @@ internal fn out_of_pass_numbers() -> never { panic("a map can't run more than 2^
 
 fn VisitedMap.current(self) -> edit OpenScope<K, S> { @open[@open.size - 1] }
 
+// This is apart from `state` for the proofs' sake, since that can't have claims.
+fn VisitedMap.set_state(edit self, take state: S) {
+  proved require @is_in_pass()
+
+  claim never panics
+  claim if (old self).state_at(@current_path()) is none { @keeps_scopes(old self) }
+
+  @tree.set_state(@current().id, state)
+}
+
 // Returns false, and changes nothing, if this pass has already visited the scope.
 fn VisitedMap.enter_step(edit self, step: Step<K>) -> Bool {
   proved require @is_in_pass() and if step is :nth(number) { number == @next_number() }
@@ -441,28 +504,43 @@ fn VisitedMap.enter_step(edit self, step: Step<K>) -> Bool {
 
   claim never panics
   claim terminates
+  claim @keeps_scopes(old self)
   claim @open.size == old @open.size + Int(result)
-  claim result != (old self).was_visited(inner)
-  claim @has_same_states(old self) and @pass == old @pass
-  claim if result {
-    @current_path() == inner and @has_only_visited(old self, inner)
-  } else {
-    identical(self, old self)
+  claim result
+    != if step is :name(name) { (old self).has_used(name) } else { (old self).was_visited(inner) }
+  claim @pass == old @pass
+  claim if result { @current_path() == inner } else { identical(self, old self) }
+  claim if result and step is :name(name) {
+    @has_only_fetched(old self, name, inner, keeps_contents: false)
+  }
+
+  claim if result and step is not :name(_) {
+    @has_same_states(old self) and @has_only_visited(old self, inner)
   }
 
   proof count_is_small(@tree, @pass, @open[@open.size - 1])
   if step is :name(name) and @tree.named(name) is some(id) {
     // The open scopes have all been visited, so this also stops a scope from moving into itself.
     if @tree.visits(id).last_pass == @pass { return false }
+    proof visited_are_outside(@tree, @pass, id)
     @tree.move(id, @current().id)
+    proof open_scopes_survive_a_move(old @tree, @tree, @pass, @open, id)
+  }
+
+  spec moved = @tree
+  spec from = if step is :name(name) { (old self).place_of(name) else inner } else { inner }
+  prove is_carried(moved, old @tree, from, inner) by {
+    scopes_are_carried(moved, old @tree, from, inner)
   }
 
   child = @tree.child_or_insert(@current().id, step, guess: @current().children_entered)
   visits = @tree.visits(child)
+  prove (visits.last_pass == @pass) == (old self).was_visited(inner)
   if visits.last_pass == @pass { return false }
+  proof children_are_unvisited(moved, @pass, child)
   @tree.set_visits(child, visits.renewed(@pass))
-  proof counts_survive_a_visit(old @tree, @tree, @pass, @open, step, child)
-  proof only_one_child_is_visited(old @tree, @tree, @pass, @open[@open.size - 1].id, step, child)
+  proof counts_survive_a_visit(moved, @tree, @pass, @open, step, child)
+  proof only_one_child_is_visited(moved, @tree, @pass, @open[@open.size - 1].id, step, child)
   if step is :nth(_) { @current().next_nth += 1 }
   @current().children_entered += 1
   @current().entered = proof_only(@current().entered + [step])
@@ -473,7 +551,15 @@ fn VisitedMap.enter_step(edit self, step: Step<K>) -> Bool {
 
   prove numbers_are_sound(@tree, @pass, @open[@open.size - 1])
   prove every other: Step<K> { not has_visited_child(@tree, @pass, child, other) }
+  prove @tree.has_same_states(moved)
+  prove every path: List<Step<K>> {
+    path == inner or visits_in(@tree, path) == visits_in(moved, path)
+  }
+
+  prove visits_in(@tree, inner)
+    == Visits { last_pass: @pass, grace: visits_in(old @tree, from)?.grace else 0 }
   @open.push(OpenScope { id: child })
+  proof visit_is_sound(old @tree, moved, @tree, @pass, old @open, @open, @missed, child)
   true
 }
 
@@ -565,8 +651,9 @@ fn note_missed<K: Key + Copy + Owned, S: Owned>(
   edit missed: List<ScopeId<K, S>>,
 ) {
   proved require scopes.has(scope.id) and count_is_sound(scopes, pass, scope)
-  proved require missed.all_distinct(id => id)
-    and every id in missed { scopes.parent_of(id) != scope.id }
+  proved require missed.all_distinct(id => id) and every id in missed {
+    scopes.parent_of(id) != scope.id or is_visited(scopes, pass, id)
+  }
 
   claim missed.all_distinct(id => id)
   claim every id: ScopeId<K, S> {
@@ -604,34 +691,34 @@ fn expire<K: Key + Copy + Owned, S: Owned>(
   pass: Int,
   missed: [ScopeId<K, S>],
 ) -> List<Lapsed<K, S>> {
-  proved require missed.all_distinct(id => id) and not missed.has(scopes.root)
-  proved require are_apart(scopes, missed)
+  proved require missed.all_distinct(id => id) and is_visited(scopes, pass, scopes.root)
+  proved require are_apart(scopes, pass, missed)
 
   claim never panics
   claim scopes.accounts_for(old scopes, result)
-  claim has_expired(scopes, old scopes, missed)
+  claim has_expired(scopes, old scopes, pass, missed)
 
   var lapsed = List<Lapsed<K, S>>()
   for done, id in missed {
     invariant scopes.accounts_for(old scopes, lapsed)
-    invariant has_expired(scopes, old scopes, missed[..done])
+    invariant has_expired(scopes, old scopes, pass, missed[..done])
 
     spec previous = scopes
-    prove not is_doomed(old scopes, missed[..done], (old scopes).path_of(id))
+    prove not is_doomed(old scopes, pass, missed[..done], (old scopes).path_of(id))
     visits = scopes.visits(id)
     prove (old scopes).visits_of(id) == visits and scopes.path_of(id) == (old scopes).path_of(id)
     if visits.last_pass == pass { continue }
     if visits.missed < visits.grace {
       scopes.set_visits(id, Visits { ..visits, missed: visits.missed + 1 })
       prove every path: List<Step<K>> {
-        is_doomed(old scopes, missed[..done + 1], path)
-          == is_doomed(old scopes, missed[..done], path)
+        is_doomed(old scopes, pass, missed[..done + 1], path)
+          == is_doomed(old scopes, pass, missed[..done], path)
       }
     } else {
       scopes.remove(id, edit lapsed)
       prove every path: List<Step<K>> {
-        is_doomed(old scopes, missed[..done + 1], path)
-          == (is_doomed(old scopes, missed[..done], path)
+        is_doomed(old scopes, pass, missed[..done + 1], path)
+          == (is_doomed(old scopes, pass, missed[..done], path)
             or previous.path_of(id).is_prefix_of(path))
       }
     }

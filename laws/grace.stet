@@ -84,6 +84,7 @@ pub fn stay_away(edit map: Counts, path: Route, grace: Size, passes: [Pass]) -> 
   spec parent = path[..path.size - 1]
   spec var absence = Absence {}
   for pass in passes {
+    invariant not map.is_in_pass()
     invariant if is_waiting(old map, old map, path, grace, 0) {
       has_aged(map, old map, path, grace, absence)
     }
@@ -141,6 +142,8 @@ spec fn is_gone(map: Counts, path: Route) -> Bool {
 fn begin_with_calls(edit map: Counts, path: Route, pass: Pass) {
   require not map.is_in_pass()
 
+  claim never panics except [visited.out_of_pass_numbers]
+  claim map.is_in_pass() and (pass.is_abandoned or map.can_end_pass())
   claim if not map.was_visited(path) {
     map.visits_at(path) == (old map).visits_at(path) and every inner: Route {
       if path.is_prefix_of(inner) { map.state_at(inner) == (old map).state_at(inner) }

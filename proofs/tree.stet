@@ -2,6 +2,54 @@
 
 part of tree
 
+// Every scope's path, as the changes that led to it. A move changes many paths at once, so they
+// can't be kept in the scopes without the code visiting each.
+spec type Paths<K: Key + Copy + Owned, S: Owned> =
+  | empty
+  | added(Paths<K, S>, ScopeId<K, S>, List<Step<K>>)
+  | moved(Paths<K, S>, List<Step<K>>, List<Step<K>>)
+
+spec fn Paths.of(self, id: ScopeId<K, S>) -> [Step<K>] {
+  opaque
+
+  match self {
+    :empty => []
+    :added(earlier, added, path) => if id == added { path } else { earlier.of(id) }
+    :moved(earlier, from, to) => moved_path(earlier.of(id), from, to)
+  }
+}
+
+spec fn Paths.with_path(self, id: ScopeId<K, S>, path: [Step<K>]) -> Paths<K, S> {
+  opaque
+
+  claim every other: ScopeId<K, S> {
+    result.of(other) == if other == id { path } else { @of(other) }
+  }
+
+  :added(self, id, path)
+}
+
+spec fn Paths.with_move(self, from: [Step<K>], to: [Step<K>]) -> Paths<K, S> {
+  opaque
+
+  claim every id: ScopeId<K, S> { result.of(id) == moved_path(@of(id), from, to) }
+
+  :moved(self, from, to)
+}
+
+// No path is longer than this, which is why a walk down the tree comes to an end.
+spec fn Paths.size_limit(self) -> Int {
+  opaque
+
+  claim every id: ScopeId<K, S> { @of(id).size <= result }
+
+  match self {
+    :empty => 0
+    :added(earlier, _, path) => max(earlier.size_limit(), path.size)
+    :moved(earlier, _, to) => earlier.size_limit() + to.size
+  }
+}
+
 proof fn parent_is_one_step_up<K: Key + Copy + Owned, S: Owned>(
   tree: Tree<K, S>,
   id: ScopeId<K, S>,
@@ -31,6 +79,15 @@ proof fn leaf_has_no_contents<K: Key + Copy + Owned, S: Owned>(
     if tree.path_of(leaf).is_prefix_of(path) and path.size > tree.path_of(leaf).size {
       prefix_is_located(tree, path, tree.path_of(leaf).size + 1)
     }
+  }
+}
+
+proof fn only_root_is_left<K: Key + Copy + Owned, S: Owned>(tree: Tree<K, S>) {
+  require tree.child_count(tree.root) == 0
+
+  claim every id: ScopeId<K, S> { id == tree.root or not tree.has(id) } by {
+    parent_is_one_step_up(tree, id)
+    if tree.path_of(id).size > 0 { prefix_is_located(tree, tree.path_of(id), 1) }
   }
 }
 
@@ -88,13 +145,54 @@ proof fn one_more_path<K: Key + Copy + Owned, S: Owned>(
   }
 }
 
-spec fn Tree.count_deeper(self, depth: Int) -> Int {
-  @scopes.values.count(scope => scope.path.size > depth)
+// After a move, each path is still its parent's with one more step.
+proof fn paths_follow_links<K: Key + Copy + Owned, S: Owned>(
+  tree: Tree<K, S>,
+  moved: ScopeId<K, S>,
+  parent: ScopeId<K, S>,
+  step: Step<K>,
+) {
+  require tree.has(moved) and moved != tree.root
+
+  spec from = tree.path_of(moved)
+  spec to = tree.path_of(parent) + [step]
+
+  claim every id: ScopeId<K, S> {
+    if id != moved and tree.scopes.get(id)?.link is some(link) {
+      moved_path(tree.paths.of(id), from, to)
+        == moved_path(tree.paths.of(link.parent), from, to) + [link.step]
+    }
+  } by {
+    prove tree.locate(from) == moved
+  }
 }
 
-// This is why a walk down the tree comes to an end.
-proof fn fewer_are_deeper<K: Key + Copy + Owned, S: Owned>(tree: Tree<K, S>, id: ScopeId<K, S>) {
-  require tree.has(id)
+proof fn paths_lead_to_moved_scopes<K: Key + Copy + Owned, S: Owned>(
+  after: Tree<K, S>,
+  before: Tree<K, S>,
+  moved: ScopeId<K, S>,
+  parent: ScopeId<K, S>,
+) {
+  require before.step_of(moved) is some(:name(_)) and after.has_only_moved(before, moved, parent)
 
-  claim tree.count_deeper(tree.path_of(id).size) < tree.count_deeper(tree.path_of(id).size - 1)
+  spec from = before.path_of(moved)
+  spec to = after.path_of(moved)
+
+  claim after.has_moved_paths(before, from, to)
+
+  prove from == to or before.locate(to) is none
+  if from != to { nothing_below(before, to) }
+  prove every id: ScopeId<K, S> { after.has(id) == before.has(id) }
+  prove every path: List<Step<K>> {
+    if to.is_prefix_of(path) { after.locate(path) == before.locate(from + path[to.size..]) }
+  } by {
+    if after.locate(path) is some(id) { prove before.path_of(id) == from + path[to.size..] }
+    if before.locate(from + path[to.size..]) is some(id) { prove after.path_of(id) == path }
+  }
+
+  prove every path: List<Step<K>> {
+    if not to.is_prefix_of(path) and after.locate(path) is some(id) {
+      before.path_of(id) == path and not from.is_prefix_of(path)
+    }
+  }
 }

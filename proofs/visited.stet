@@ -98,6 +98,7 @@ spec fn is_noted<K: Key + Copy + Owned, S: Owned>(
 }
 
 // During a pass, the list has each scope that was missed in a parent that has been left, just once.
+// Any others in it have since moved, which is a visit.
 spec fn missed_scopes_are_sound<K: Key + Copy + Owned, S: Owned>(
   scopes: Tree<K, S>,
   pass: Int,
@@ -105,7 +106,9 @@ spec fn missed_scopes_are_sound<K: Key + Copy + Owned, S: Owned>(
   missed: [ScopeId<K, S>],
 ) -> Bool {
   missed.all_distinct(id => id)
-    and (every id in missed { is_noted(scopes, pass, open, id) })
+    and (every id in missed {
+      is_noted(scopes, pass, open, id) or is_visited(scopes, pass, id)
+    })
     and if open.size == 0 {
       missed.size == 0
     } else {
@@ -115,26 +118,32 @@ spec fn missed_scopes_are_sound<K: Key + Copy + Owned, S: Owned>(
     }
 }
 
-// These scopes exist and none is inside another, so removing one leaves the rest.
+// These scopes exist and none is inside another that's unvisited, so removing one of those leaves
+// the rest.
 spec fn are_apart<K: Key + Copy + Owned, S: Owned>(
   scopes: Tree<K, S>,
+  pass: Int,
   ids: [ScopeId<K, S>],
 ) -> Bool {
   every id in ids {
     scopes.has(id) and every other in ids {
-      other == id or not scopes.path_of(other).is_prefix_of(scopes.path_of(id))
+      other == id
+        or is_visited(scopes, pass, other)
+        or not scopes.path_of(other).is_prefix_of(scopes.path_of(id))
     }
   }
 }
 
-// The path is at or below one of these scopes that has no grace left.
+// The path is at or below one of these scopes that's unvisited and has no grace left.
 spec fn is_doomed<K: Key + Copy + Owned, S: Owned>(
   scopes: Tree<K, S>,
+  pass: Int,
   missed: [ScopeId<K, S>],
   path: [Step<K>],
 ) -> Bool {
   any id in missed {
     scopes.visits_of(id) is some(visits)
+      and visits.last_pass != pass
       and visits.missed >= visits.grace
       and scopes.path_of(id).is_prefix_of(path)
   }
@@ -144,11 +153,12 @@ spec fn is_doomed<K: Key + Copy + Owned, S: Owned>(
 spec fn has_expired<K: Key + Copy + Owned, S: Owned>(
   scopes: Tree<K, S>,
   before: Tree<K, S>,
+  pass: Int,
   missed: [ScopeId<K, S>],
 ) -> Bool {
   scopes.root == before.root
     and (every id: ScopeId<K, S> {
-      scopes.has(id) == (before.has(id) and not is_doomed(before, missed, before.path_of(id)))
+      scopes.has(id) == (before.has(id) and not is_doomed(before, pass, missed, before.path_of(id)))
     })
     and (every id: ScopeId<K, S> {
       if scopes.has(id) {
@@ -157,11 +167,14 @@ spec fn has_expired<K: Key + Copy + Owned, S: Owned>(
     })
     and (every id: ScopeId<K, S> {
       if scopes.has(id) and before.visits_of(id) is some(visits) {
-        scopes.visits_of(id) == Visits { ..visits, missed: visits.missed + Int(missed.has(id)) }
+        scopes.visits_of(id) == Visits {
+          ..visits,
+          missed: visits.missed + Int(missed.has(id) and visits.last_pass != pass),
+        }
       }
     })
     and every path: List<Step<K>> {
-      if is_doomed(before, missed, path) {
+      if is_doomed(before, pass, missed, path) {
         scopes.state_at(path) is none
       } else {
         identical(scopes.state_at(path), before.state_at(path))
@@ -185,13 +198,17 @@ proof fn missed_are_apart<K: Key + Copy + Owned, S: Owned>(
   map: VisitedMap<K, S>,
   missed: [ScopeId<K, S>],
 ) {
-  require every id in missed { map.tree.has(id) and map.is_missed(map.tree.path_of(id)) }
+  require every id in missed {
+    map.tree.has(id) and (map.is_missed(map.tree.path_of(id)) or is_visited(map.tree, map.pass, id))
+  }
 
-  claim are_apart(map.tree, missed)
+  claim are_apart(map.tree, map.pass, missed)
 
   prove every id in missed {
     every other in missed {
-      other == id or not map.tree.path_of(other).is_prefix_of(map.tree.path_of(id))
+      other == id
+        or is_visited(map.tree, map.pass, other)
+        or not map.tree.path_of(other).is_prefix_of(map.tree.path_of(id))
     }
   } by {
     spec inner = map.tree.path_of(id)
@@ -307,5 +324,182 @@ proof fn only_one_child_is_visited<K: Key + Copy + Owned, S: Owned>(
       has_visited_child(after, pass, id, other)
         == (has_visited_child(before, pass, id, other) or (id == parent and other == step))
     }
+  }
+}
+
+proof fn children_are_unvisited<K: Key + Copy + Owned, S: Owned>(
+  scopes: Tree<K, S>,
+  pass: Int,
+  id: ScopeId<K, S>,
+) {
+  require visits_are_sound(scopes, pass) and not is_visited(scopes, pass, id)
+
+  claim every step: Step<K> { not has_visited_child(scopes, pass, id, step) } by {
+    if scopes.child_of(id, step) is some(child) { prove scopes.parent_of(child) == id }
+  }
+}
+
+proof fn outer_is_visited<K: Key + Copy + Owned, S: Owned>(
+  scopes: Tree<K, S>,
+  pass: Int,
+  outer: ScopeId<K, S>,
+  inner: ScopeId<K, S>,
+) {
+  require visits_are_sound(scopes, pass) and scopes.has(outer)
+  decreases scopes.path_of(inner).size
+
+  claim if is_visited(scopes, pass, inner)
+      and scopes.path_of(outer).is_prefix_of(scopes.path_of(inner)) {
+    is_visited(scopes, pass, outer)
+  }
+
+  prove scopes.locate(scopes.path_of(outer)) == outer
+
+  if scopes.parent_of(inner) is some(parent) { outer_is_visited(scopes, pass, outer, parent) }
+}
+
+// A scope that the pass hasn't visited holds none that it has, so moving it disturbs none of those.
+proof fn visited_are_outside<K: Key + Copy + Owned, S: Owned>(
+  scopes: Tree<K, S>,
+  pass: Int,
+  outer: ScopeId<K, S>,
+) {
+  require visits_are_sound(scopes, pass)
+    and scopes.has(outer)
+    and not is_visited(scopes, pass, outer)
+
+  claim every id: ScopeId<K, S> {
+    if is_visited(scopes, pass, id) { not scopes.path_of(outer).is_prefix_of(scopes.path_of(id)) }
+  } by {
+    outer_is_visited(scopes, pass, outer, id)
+  }
+}
+
+proof fn open_scopes_survive_a_move<K: Key + Copy + Owned, S: Owned>(
+  before: Tree<K, S>,
+  after: Tree<K, S>,
+  pass: Int,
+  open: [OpenScope<K, S>],
+  moved: ScopeId<K, S>,
+) {
+  require open.size > 0 and after.has_only_moved(before, moved, open[open.size - 1].id)
+  require visits_are_sound(before, pass) and not is_visited(before, pass, moved)
+  require open_scopes_are_sound(before, pass, open)
+  require every scope in open { count_is_sound(before, pass, scope) }
+  require every scope in open { numbers_are_sound(before, pass, scope) }
+
+  claim visits_are_sound(after, pass) and open_scopes_are_sound(after, pass, open)
+  claim every scope in open { count_is_sound(after, pass, scope) }
+  claim every scope in open { numbers_are_sound(after, pass, scope) }
+  claim every id: ScopeId<K, S> {
+    if is_visited(before, pass, id) { after.path_of(id) == before.path_of(id) }
+  }
+
+  visited_are_outside(before, pass, moved)
+  prove every id: ScopeId<K, S> {
+    every step: Step<K> {
+      has_visited_child(after, pass, id, step) == has_visited_child(before, pass, id, step)
+    }
+  } by {
+    visited_child_stays(before, after, pass, id, step)
+    visited_child_stays(after, before, pass, id, step)
+  }
+}
+
+proof fn visited_child_stays<K: Key + Copy + Owned, S: Owned>(
+  one: Tree<K, S>,
+  other: Tree<K, S>,
+  pass: Int,
+  id: ScopeId<K, S>,
+  step: Step<K>,
+) {
+  require if one.child_of(id, step) is some(child) and is_visited(one, pass, child) {
+    is_visited(other, pass, child)
+      and other.parent_of(child) == one.parent_of(child)
+      and other.step_of(child) == one.step_of(child)
+  }
+
+  claim if has_visited_child(one, pass, id, step) { has_visited_child(other, pass, id, step) }
+}
+
+// `moved` is the tree after the move, if there was one, and before the visit to `child`.
+proof fn visit_is_sound<K: Key + Copy + Owned, S: Owned>(
+  before: Tree<K, S>,
+  moved: Tree<K, S>,
+  after: Tree<K, S>,
+  pass: Int,
+  open: [OpenScope<K, S>],
+  now_open: [OpenScope<K, S>],
+  missed: [ScopeId<K, S>],
+  child: ScopeId<K, S>,
+) {
+  require open.size > 0 and visits_are_sound(before, pass)
+  require now_open.size == open.size + 1 and now_open[open.size].id == child
+  require every depth in 0..open.size { now_open[depth].id == open[depth].id }
+  require missed_scopes_are_sound(before, pass, open, missed)
+  require moved.has_every_scope(before) and after.has_every_scope(moved)
+  require not is_visited(before, pass, child) and is_visited(after, pass, child)
+  require if before.has(child) and before.step_of(child) is not some(:name(_)) {
+    after.parent_of(child) == before.parent_of(child)
+  }
+
+  require every id: ScopeId<K, S> {
+    id == child
+      or (after.visits_of(id) == before.visits_of(id)
+        and after.parent_of(id) == before.parent_of(id))
+  }
+
+  require every id: ScopeId<K, S> {
+    if is_visited(before, pass, id) { after.path_of(id) == before.path_of(id) }
+  }
+
+  claim scopes_are_kept(after, before, pass)
+  claim missed_scopes_are_sound(after, pass, now_open, missed)
+
+  prove every id: ScopeId<K, S> { is_open(now_open, id) == (is_open(open, id) or id == child) }
+
+  prove every id: ScopeId<K, S> {
+    is_noted(after, pass, now_open, id) == (is_noted(before, pass, open, id) and id != child)
+  }
+}
+
+spec fn visits_in<K: Key + Copy + Owned, S: Owned>(scopes: Tree<K, S>, path: [Step<K>]) -> Visits? {
+  scopes.visits_of(try scopes.locate(path))
+}
+
+// The states and records that were at `from` and below it are now at `to` and below it.
+spec fn is_carried<K: Key + Copy + Owned, S: Owned>(
+  after: Tree<K, S>,
+  before: Tree<K, S>,
+  from: [Step<K>],
+  to: [Step<K>],
+) -> Bool {
+  every path: List<Step<K>> {
+    if to.is_prefix_of(path) {
+      identical(after.state_at(path), before.state_at(from + path[to.size..]))
+        and visits_in(after, path) == visits_in(before, from + path[to.size..])
+    } else if from.is_prefix_of(path) {
+      after.locate(path) is none
+    } else {
+      identical(after.state_at(path), before.state_at(path))
+        and visits_in(after, path) == visits_in(before, path)
+    }
+  }
+}
+
+proof fn scopes_are_carried<K: Key + Copy + Owned, S: Owned>(
+  after: Tree<K, S>,
+  before: Tree<K, S>,
+  from: [Step<K>],
+  to: [Step<K>],
+) {
+  require (identical(after, before) and from == to) or after.has_moved_paths(before, from, to)
+  require after.has_every_scope(before)
+  require every id: ScopeId<K, S> { after.visits_of(id) == before.visits_of(id) }
+
+  claim is_carried(after, before, from, to)
+
+  prove every path: List<Step<K>> {
+    if to.is_prefix_of(path) { to + path[to.size..] == path }
   }
 }
