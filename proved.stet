@@ -33,6 +33,7 @@ pub fn ask_for_state(edit map: Counts, fresh: Int) -> Int {
   claim map.is_in_same_body(old map)
   claim result == ((old map).state_at(here) else fresh) and map.state_at(here) == result
   claim map.current_path() == here
+  claim map.keeps_scopes(old map)
   claim every path: Route {
     path == here or map.state_at(path) == (old map).state_at(path)
   }
@@ -83,8 +84,10 @@ spec fn has_only_stored(map: Counts, before: Counts, changed: [Step<Text>], valu
 pub type Call =
   | enter(Text)
   | enter_next
+  | enter_named(Text)
   | skip(Text)
   | skip_next
+  | skip_named(Text)
   | leave
   | state(Int)
   | keep_contents
@@ -95,14 +98,16 @@ spec fn is_visited_by(map: Counts, call: Call, path: [Step<Text>]) -> Bool {
   match call {
     :enter(key) | :skip(key) => path == map.current_path() + [:key(key)]
     :enter_next | :skip_next => path == map.current_path() + [:nth(map.next_number())]
+    :enter_named(name) | :skip_named(name) =>
+      path == map.current_path() + [:name(name)] and not map.has_used(name)
     else => false
   }
 }
 
-// A key that's refused is passed over.
+// A key or a name that's refused is passed over.
 fn make_call(edit map: Counts, call: Call) {
   claim map.is_in_same_body(old map)
-  claim loses_nothing(map, old map) and spares_unvisited(map, old map)
+  claim loses_nothing(map, old map)
   claim every path: Route {
     if (old map).was_visited(path) and not path.is_prefix_of((old map).current_path()) {
       map.visits_at(path) == (old map).visits_at(path) and not path.is_prefix_of(map.current_path())
@@ -116,8 +121,16 @@ fn make_call(edit map: Counts, call: Call) {
   match call {
     :enter(key) => map.enter(key) catch _ {}
     :enter_next => map.enter_next()
+    :enter_named(name) => {
+      map.enter_named(name) catch _ { return }
+      proof visited.fetch_spares_visited(map, old map, name, keeps_contents: false)
+    }
     :skip(key) => map.skip(key) catch _ {}
     :skip_next => map.skip_next()
+    :skip_named(name) => {
+      map.skip_named(name) catch _ { return }
+      proof visited.fetch_spares_visited(map, old map, name, keeps_contents: true)
+    }
     :leave => map.leave()
     :state(fresh) => _ = ask_for_state(edit map, fresh)
     :keep_contents => map.keep_contents()
@@ -133,21 +146,34 @@ fn make_calls(edit map: Counts, calls: [Call]) {
 }
 
 spec fn loses_nothing(map: Counts, before: Counts) -> Bool {
-  (every path: Route {
-    if before.state_at(path) is some(state) { map.state_at(path) == state }
-  })
-    and every path: Route {
-      if before.was_visited(path) { map.was_visited(path) }
-    }
+  map.keeps_scopes(before) and every path: Route {
+    if before.was_visited(path) { map.was_visited(path) }
+  }
 }
 
-// A scope that the pass hasn't visited is as it was.
-spec fn spares_unvisited(map: Counts, before: Counts) -> Bool {
-  every path: Route {
-    if not map.was_visited(path) {
+// In terms of paths, that means that each state is where it was, and that a scope that the pass
+// hasn't visited is as it was. The only exception is a path by way of a name that the pass has used
+// to move a scope.
+pub proof fn only_moves_change_paths(map: Counts, before: Counts) {
+  require map.keeps_scopes(before)
+
+  claim every path: Route {
+    if before.state_at(path) is some(state) and not map.is_rerouted(before, path) {
+      map.state_at(path) == state
+    }
+  }
+
+  claim every path: Route {
+    if not map.was_visited(path) and not map.is_rerouted(before, path) {
       map.visits_at(path) == before.visits_at(path) and map.state_at(path) == before.state_at(path)
     }
   }
+
+  claim every name: Text {
+    if map.has_moved(before, name) { map.has_used(name) }
+  }
+
+  visited.paths_are_kept(map, before)
 }
 
 // Calls are in order if each `leave` matches an earlier `enter`. This passes over any that doesn't.
@@ -157,12 +183,10 @@ fn make_calls_in_order(edit map: Counts, calls: [Call]) {
   claim never panics
   claim terminates
   claim stays_inside(map, old map) and loses_nothing(map, old map)
-  claim spares_unvisited(map, old map)
 
   depth = map.path().size
   for call in calls {
     invariant stays_inside(map, old map) and loses_nothing(map, old map)
-    invariant spares_unvisited(map, old map)
 
     if call is not :leave or map.path().size > depth { make_call(edit map, call) }
   }
@@ -175,7 +199,6 @@ fn make_balanced_calls(edit map: Counts, calls: [Call]) {
   claim never panics
   claim terminates
   claim map.is_in_same_body(old map) and loses_nothing(map, old map)
-  claim spares_unvisited(map, old map)
   claim map.current_path() == (old map).current_path()
 
   depth = map.path().size
@@ -225,6 +248,7 @@ pub fn visit_among_others(edit map: Counts, earlier: [Call], key: Text, later: [
   map.enter(key)
   path = map.path()
   make_calls(edit map, later)
+  proof visited.paths_are_kept(map, old map)
   _ = map.end_pass()
   path
 }
@@ -242,7 +266,8 @@ pub fn is_refused_again(edit map: Counts, key: Text, between: [Call]) -> Bool {
 }
 
 // A scope without a key is numbered by how many such siblings the pass has entered or skipped
-// before it. Keyed siblings, other scopes' children and earlier passes make no difference.
+// before it. Keyed and named siblings, other scopes' children and earlier passes make no
+// difference.
 pub fn is_numbered_in_order(edit map: Counts, outer: Route, calls: [Call]) -> Bool {
   claim result
 
@@ -267,15 +292,19 @@ pub fn is_numbered_in_order(edit map: Counts, outer: Route, calls: [Call]) -> Bo
   map.path() == outer + [:nth(count)]
 }
 
-// An abandoned pass expires nothing, whatever it did.
+// An abandoned pass expires nothing, whatever it did. Each state is where it was, unless it moved.
 pub fn abandon_after(edit map: Counts, calls: [Call]) {
+  claim map.keeps_scopes(old map)
   claim every path: Route {
-    if (old map).get(path) is some(state) { map.get(path) == state }
+    if (old map).get(path) is some(state) and not map.is_rerouted(old map, path) {
+      map.get(path) == state
+    }
   }
 
   map.begin_pass()
   make_calls(edit map, calls)
   map.abandon_pass()
+  proof only_moves_change_paths(map, old map)
 }
 
 // After `clear`, every state that could be found has been handed back, and none can be found.

@@ -164,6 +164,16 @@ spec fn scopes_are_kept<K: Key + Copy + Owned, S: Owned>(
     }
 }
 
+// The scope that has this name has another parent than it had.
+internal spec fn VisitedMap.has_moved(self, before: VisitedMap<K, S>, name: K) -> Bool {
+  before.tree.named(name) is some(id) and @tree.parent_of(id) != before.tree.parent_of(id)
+}
+
+// The path goes by way of a name whose scope has moved. That's never true of one without names.
+internal spec fn VisitedMap.is_rerouted(self, before: VisitedMap<K, S>, path: [Step<K>]) -> Bool {
+  any step in path { step is :name(name) and @has_moved(before, name) }
+}
+
 // The scopes that were open inside `outer` now keep their contents, and nothing else has changed.
 internal spec fn VisitedMap.has_only_kept(
   self,

@@ -3,7 +3,7 @@
 
 pub module
 
-part terms, proofs/visited
+part terms, proofs/visited, proofs/moves
 
 import ./tree { ScopeId, Tree, Visits }
 

@@ -55,6 +55,7 @@ spec fn has_run_in_scope(
   outer = before.current_path()
   run.first.current_path() == inner
     and run.first.has_same_states(before)
+    and run.first.keeps_scopes(before)
     and run.first.has_only_visited(before, inner)
     and loses_nothing(run.last, run.first)
     and run.has_failed == (ending is not :return_normally)
@@ -132,14 +133,18 @@ pub fn run_as_pass(edit map: Counts, body: Body) -> Run {
 }
 
 // A failure that's caught loses nothing that the body hadn't reached, in its own scope or in one
-// that it had entered by hand.
+// that it had entered by hand. Whatever was there as the pass began still is, unless it moved.
 pub fn catch_in_a_pass(edit map: Counts, earlier: [Call], key: Text, calls: List<Call>) -> Run {
   require not map.is_in_pass()
 
   claim every unfinished: Route {
     every path: Route {
-      if is_unreached(result.last, unfinished, path) and (old map).state_at(path) is some(state) {
-        map.state_at(path) == state
+      if is_unreached(result.last, unfinished, path) {
+        map.state_at(path) == result.last.state_at(path)
+          and if (old map).state_at(path) is some(state)
+              and not result.last.is_rerouted(old map, path) {
+                map.state_at(path) == state
+              }
       }
     }
   }
@@ -147,6 +152,7 @@ pub fn catch_in_a_pass(edit map: Counts, earlier: [Call], key: Text, calls: List
   map.begin_pass()
   make_balanced_calls(edit map, earlier)
   run = run_in_scope(edit map, key, Body { calls, ending: :give_up })
+  proof only_moves_change_paths(run.last, old map)
   prove every path: Route { map.was_visited(path) == run.last.was_visited(path) }
   prove every unfinished: Route {
     if unfinished.size > 0 and unfinished.is_prefix_of(run.last.current_path()) {

@@ -68,11 +68,12 @@ pub spec data Absence {
   misses: Int = 0,
   has_lost_parent: Bool = false,
   has_returned: Bool = false,
+  has_moved: Bool = false,
 }
 
 // Any scope, with or without a key, at any depth, among any other calls. Until a pass visits it
-// again, it keeps every state inside it for just as many misses as its grace, unless a scope around
-// it lapses.
+// again, or moves it or a part of it, it keeps every state inside it for just as many misses as its
+// grace, unless a scope around it lapses.
 pub fn stay_away(edit map: Counts, path: Route, grace: Size, passes: [Pass]) -> ProofOnly<Absence> {
   require not map.is_in_pass() and path.size > 0
 
@@ -89,10 +90,12 @@ pub fn stay_away(edit map: Counts, path: Route, grace: Size, passes: [Pass]) -> 
       has_aged(map, old map, path, grace, absence)
     }
 
+    spec previous = map
     begin_with_calls(edit map, path, pass)
     spec absence = Absence {
       ..absence,
       has_returned: absence.has_returned or map.was_visited(path),
+      has_moved: absence.has_moved or has_moved_part(map, previous, path),
     }
 
     if pass.is_abandoned {
@@ -115,11 +118,21 @@ pub fn stay_away(edit map: Counts, path: Route, grace: Size, passes: [Pass]) -> 
 
 spec fn has_aged(map: Counts, start: Counts, path: Route, grace: Int, absence: Absence) -> Bool {
   absence.has_returned
+    or absence.has_moved
     or if absence.misses <= grace and not absence.has_lost_parent {
       is_waiting(map, start, path, grace, absence.misses)
     } else {
       is_gone(map, path)
     }
+}
+
+// A move has carried a scope to or from this path, or a path below it.
+spec fn has_moved_part(map: Counts, before: Counts, path: Route) -> Bool {
+  any inner: Route {
+    path.is_prefix_of(inner)
+      and map.is_rerouted(before, inner)
+      and (before.visits_at(inner) is not none or map.visits_at(inner) is not none)
+  }
 }
 
 // The scope has been missed this many times, and it and its contents have the states that they had.
@@ -144,7 +157,7 @@ fn begin_with_calls(edit map: Counts, path: Route, pass: Pass) {
 
   claim never panics except [visited.out_of_pass_numbers]
   claim map.is_in_pass() and (pass.is_abandoned or map.can_end_pass())
-  claim if not map.was_visited(path) {
+  claim if not map.was_visited(path) and not has_moved_part(map, old map, path) {
     map.visits_at(path) == (old map).visits_at(path) and every inner: Route {
       if path.is_prefix_of(inner) { map.state_at(inner) == (old map).state_at(inner) }
     }
@@ -157,7 +170,9 @@ fn begin_with_calls(edit map: Counts, path: Route, pass: Pass) {
     make_balanced_calls(edit map, pass.calls)
   }
 
+  proof only_moves_change_paths(map, old map)
   proof lapses_as_one(map, path)
+  prove path.is_prefix_of(path)
 }
 
 // Inside a scope that the pass hasn't visited, nothing is visited, and nothing lapses unless it all

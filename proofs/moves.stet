@@ -1,0 +1,120 @@
+// Lemmas for the laws in proved.stet, on what moves leave alone.
+
+part of visited
+
+// Whatever has moved, a path that's in both maps leads to the same scope.
+proof fn same_path_is_same_scope<K: Key + Copy + Owned, S: Owned>(
+  now: Tree<K, S>,
+  then: Tree<K, S>,
+  pass: Int,
+  path: [Step<K>],
+) {
+  require scopes_are_kept(now, then, pass)
+
+  claim if now.locate(path) is some(id) and then.locate(path) is some(earlier) { id == earlier }
+
+  if path.last() is some(step)
+      and now.locate(path) is some(id)
+      and then.locate(path) is some(earlier) {
+    same_path_is_same_scope(now, then, pass, path[..path.size - 1])
+    prove now.step_of(id) == step and now.step_of(earlier) == step
+    if step is :name(name) { prove now.named(name) == id and now.named(name) == earlier }
+  }
+}
+
+// A path that no move has touched leads where it did, unless its scope is new.
+proof fn unmoved_path_stays<K: Key + Copy + Owned, S: Owned>(
+  map: VisitedMap<K, S>,
+  before: VisitedMap<K, S>,
+  path: [Step<K>],
+) {
+  require map.keeps_scopes(before) and not map.is_rerouted(before, path)
+
+  claim if before.tree.locate(path) is some(id) { map.tree.locate(path) == id }
+  claim if map.tree.locate(path) is some(id) and before.tree.has(id) {
+    before.tree.locate(path) == id
+  }
+
+  if path.last() is some(step) {
+    unmoved_path_stays(map, before, path[..path.size - 1])
+    prove every id: ScopeId<K, S> {
+      if before.tree.step_of(id) == step { map.tree.parent_of(id) == before.tree.parent_of(id) }
+    } by {
+      if step is :name(name) {
+        prove before.tree.named(name) == id and not map.has_moved(before, name)
+      }
+    }
+
+    if before.tree.locate(path) is some(id) { prove before.tree.step_of(id) == step }
+    if map.tree.locate(path) is some(id) { prove map.tree.step_of(id) == step }
+  }
+}
+
+// What `keeps_scopes` means for paths and names.
+internal proof fn paths_are_kept<K: Key + Copy + Owned, S: Owned>(
+  map: VisitedMap<K, S>,
+  before: VisitedMap<K, S>,
+) {
+  require map.keeps_scopes(before)
+
+  claim every path: List<Step<K>> {
+    if before.state_at(path) is not none and map.visits_at(path) is not none {
+      identical(map.state_at(path), before.state_at(path))
+    }
+  } by {
+    same_path_is_same_scope(map.tree, before.tree, map.pass, path)
+  }
+
+  claim every path: List<Step<K>> {
+    if before.visits_at(path) is not none and not map.is_rerouted(before, path) {
+      map.visits_at(path) is not none
+    }
+  } by {
+    if not map.is_rerouted(before, path) { unmoved_path_stays(map, before, path) }
+  }
+
+  claim every path: List<Step<K>> {
+    if not map.was_visited(path) and not map.is_rerouted(before, path) {
+      map.visits_at(path) == before.visits_at(path)
+        and identical(map.state_at(path), before.state_at(path))
+    }
+  } by {
+    if not map.is_rerouted(before, path) { unmoved_path_stays(map, before, path) }
+  }
+
+  claim every name: K {
+    if map.has_moved(before, name) { map.has_used(name) }
+  }
+}
+
+// Fetching a named scope visits it alone, and disturbs no scope that has been visited.
+internal proof fn fetch_spares_visited<K: Key + Copy + Owned, S: Owned>(
+  map: VisitedMap<K, S>,
+  before: VisitedMap<K, S>,
+  name: K,
+  keeps_contents: Bool,
+) {
+  spec to = before.current_path() + [:name(name)]
+  spec from = before.place_of(name) else to
+
+  require map.pass == before.pass and not before.has_used(name)
+  require map.has_only_fetched(before, name, to, keeps_contents)
+
+  claim every path: List<Step<K>> {
+    map.was_visited(path) == (before.was_visited(path) or path == to)
+      and if before.was_visited(path) { map.visits_at(path) == before.visits_at(path) }
+  } by {
+    prove not before.was_visited(to) by {
+      if before.tree.locate(to) is some(id) {
+        prove before.tree.step_of(id) == :name(name) and before.tree.named(name) == id
+      }
+    }
+
+    if to.is_prefix_of(path) {
+      prefix_was_visited(before, path, to.size)
+      prefix_was_visited(before, from + path[to.size..], from.size)
+    } else if from.is_prefix_of(path) {
+      prefix_was_visited(before, path, from.size)
+    }
+  }
+}
