@@ -1,5 +1,5 @@
-// Laws about `scope`, `next_scope` and `run_pass`. Each says exactly what the call does before its
-// body begins and after it ends.
+// Laws about `scope`, `next_scope`, `named_scope` and `run_pass`. Each says exactly what the call
+// does before its body begins and after it ends.
 
 part of proved
 
@@ -43,8 +43,9 @@ fn run_body(edit map: Counts, body: Body, edit run: Run) fails GaveUp {
   if body.ending is not :return_normally { fail GaveUp {} }
 }
 
-// The scope at `inner` was entered as by `enter`, and then left. If the body gave up, it and the
-// scopes that were still open inside it keep their contents, and no others do on that account.
+// The scope at `inner` was entered as by `enter` or `enter_named`, and then left. If the body gave
+// up, it and the scopes that were still open inside it keep their contents, and no others do on
+// that account.
 spec fn has_run_in_scope(
   map: Counts,
   before: Counts,
@@ -54,9 +55,12 @@ spec fn has_run_in_scope(
 ) -> Bool {
   outer = before.current_path()
   run.first.current_path() == inner
-    and run.first.has_same_states(before)
     and run.first.keeps_scopes(before)
-    and run.first.has_only_visited(before, inner)
+    and (if inner.last() is some(:name(name)) {
+      run.first.has_only_fetched(before, name, inner, keeps_contents: false)
+    } else {
+      run.first.has_same_states(before) and run.first.has_only_visited(before, inner)
+    })
     and loses_nothing(run.last, run.first)
     and run.has_failed == (ending is not :return_normally)
     and if ending is :abandon_and_give_up {
@@ -100,6 +104,27 @@ pub fn run_in_next_scope(edit map: Counts, body: Body) -> Run {
 
   var run = Run { first: map, last: map }
   map.next_scope((edit scope) => run_body(edit scope, body, edit run)) catch _ {
+    run.has_failed = true
+  }
+
+  run
+}
+
+pub fn run_in_named_scope(edit map: Counts, name: Text, body: Body) -> Run {
+  require map.is_in_pass()
+
+  spec inner = (old map).current_path() + [:name(name)]
+
+  claim never panics
+  claim terminates
+  claim if (old map).has_used(name) {
+    identical(map, old map) and identical(result, Run { first: map, last: map, has_failed: true })
+  } else {
+    has_run_in_scope(map, old map, inner, body.ending, result)
+  }
+
+  var run = Run { first: map, last: map }
+  map.named_scope(name, (edit scope) => run_body(edit scope, body, edit run)) catch _ {
     run.has_failed = true
   }
 
