@@ -37,29 +37,80 @@ fn main() {
 [demo/main.stet](demo/main.stet) is a longer example, with nesting, a collapsed folder, a grace
 period and an abandoned frame.
 
+## Dragging a tab
+
+A key belongs to its parent scope, but a *name* belongs to the whole map. A named scope moves to
+wherever a pass asks for it, and takes everything inside it along.
+
+```stet
+import local/visited { VisitedMap }
+
+type Views = VisitedMap<Text, Int>
+
+fn draw_tab(edit tab: Views) {
+  tab.scope("scroll", (edit scroll) => { _ = scroll.state(() => 0) })
+}
+
+fn draw(edit views: Views, doc_dock: Str) {
+  _ = views.run_pass((edit window) => {
+    for side in ["left", "right"] {
+      window.scope(side, (edit dock) => if side == doc_dock { dock.named_scope("doc", draw_tab) })
+    }
+  })
+}
+
+// An event handler knows the tab, but not its dock.
+fn scroll_by(edit views: Views, name: Str, pixels: Int) {
+  tab = views.path_of_name(name) else return
+  edit scroll = views.get(tab + [:key("scroll")]) else return
+  scroll += pixels
+  Console.print("{visited.path_text(tab)} is scrolled to {scroll}")
+}
+
+fn main() {
+  var views = Views.new()
+  draw(edit views, "left")
+  scroll_by(edit views, "doc", 30)  // This prints "/left/@doc is scrolled to 30".
+  draw(edit views, "right")
+  scroll_by(edit views, "doc", 10)  // This prints "/right/@doc is scrolled to 40".
+}
+```
+
+- The move happens at once, and the old paths then find nothing. No state is made again, copied or
+  handed back. The old parent may come earlier or later, be skipped, or lapse in the same pass.
+- A move is a visit. The scope keeps its grace, and everything inside it keeps its own grace and the
+  misses that it has used up. Named scopes may nest, and the inner may become the outer.
+- A pass can use each name once, anywhere. A name and a key never stand for the same scope, even if
+  they're equal.
+- A named scope that a pass doesn't ask for is an ordinary child of its latest parent, even if a
+  body that failed elsewhere would have fetched it.
+
 ## Calls
 
-A key can be of any type that a Map's can. A state can be any type that holds no borrows, even one
-that can't be copied, but not one that `must finish`. For several kinds of either, use a variant. A
-function can't fail with `DuplicateKey`s of two key types, so if it uses two such maps, catch one.
+A key can be of any type that a Map's can, and a name has the same type. A state can be any type
+that holds no borrows, even one that can't be copied, but not one that `must finish`. For several
+kinds of either, use a variant. A function can't fail with `DuplicateKey`s of two key types, so if
+it uses two such maps, catch one.
 
 | Call | What it does |
 |-|-|
 | `run_pass(body)` | Runs one pass, and returns the entries that lapsed, each with its `path` and `state`. Children come before their parents. If `body` fails, the pass is abandoned. |
 | `scope(key, body)` | Runs `body` in the scope that has this key. It fails with `DuplicateKey` if the pass has already used the key in the current scope. |
-| `next_scope(body)` | The same, by order of appearance. Only siblings without keys are counted. |
+| `next_scope(body)` | The same, by order of appearance. Only siblings without keys or names are counted. |
+| `named_scope(name, body)` | The same, for the scope that has this name, which first moves here. It fails with `DuplicateKey`, and moves nothing, if the pass has already used the name anywhere. |
 | `state(make)` | Returns the current scope's state, to read or edit in place. `make` provides it the first time. |
-| `skip(key)`, `skip_next()` | Visits a scope without going into it, and keeps everything inside it. |
+| `skip(key)`, `skip_next()`, `skip_named(name)` | Visits a scope without going into it, and keeps everything inside it. A named one moves here. |
 | `keep_contents()` | Keeps the current scope's children that this pass doesn't enter, as for the rows of a list that are off screen. |
 | `set_grace(passes)` | Lets the current scope survive that many passes that miss it. It stays set until you change it. |
-| `path()` | Returns the current scope's path, such as `[:key("inbox"), :nth(0)]`. |
+| `path()` | Returns the current scope's path, such as `[:key("inbox"), :nth(0), :name("doc")]`. |
 | `get(path)` | Returns the state at a path, if there is one, to read or edit. It isn't a visit, and it works between passes too. |
+| `path_of_name(name)` | Returns the present path of the scope that has this name, if there is one. It isn't a visit either, and works between passes too. |
 | `clear()` | Between passes, removes and returns every entry, children first. Call it at shutdown. |
-| `visited.path_text(path)` | Writes a path for a person to read. Don't use it as an id: the key "a/b" looks like two steps, and "#0" like a number. |
+| `visited.path_text(path)` | Writes a path for a person to read, as in `/inbox/#0/@doc`. Don't use it as an id: the key "a/b" looks like two steps, "#0" like a number, and "@doc" like a name. |
 
-Where closures don't suit, use `begin_pass()`, `enter(key)`, `enter_next()`, `leave()`, and
-`end_pass()` or `abandon_pass()`. `is_in_pass()` says whether a pass is open. Calls that are out of
-order panic, such as ending a pass with a scope still open.
+Where closures don't suit, use `begin_pass()`, `enter(key)`, `enter_next()`, `enter_named(name)`,
+`leave()`, and `end_pass()` or `abandon_pass()`. `is_in_pass()` says whether a pass is open. Calls
+that are out of order panic, such as ending a pass with a scope still open.
 
 A body can use those calls too. It panics if it leaves the scope that it's run in, ends the pass or
 begins another. It may abandon the pass, or stop with scopes still open, but only if it then fails.
@@ -75,17 +126,18 @@ A pass *misses* a scope if it goes into the scope's parent, doesn't keep the par
 neither enters nor skips the scope. A scope lapses once it has been missed more times since its last
 visit than its grace, which is 0 unless you set it. Everything inside it lapses with it, whatever
 grace that had. So while a scope is skipped, or absent within its grace, nothing inside it ages.
+Entries are handed back under their latest paths.
 
-An abandoned pass misses nothing. States that it made or edited stay, and so does any grace that it
-set. If the body of a `scope` or a `next_scope` fails and you catch that, the scope keeps the
-contents that the body hadn't reached.
+An abandoned pass misses nothing. States that it made or edited stay, and so do its moves and any
+grace that it set. If the body of a `scope`, a `next_scope` or a `named_scope` fails and you catch
+that, the scope keeps the contents that the body hadn't reached.
 
 ## Speed
 
-Entering a scope takes constant time on average. Leaving one looks through its children only if some
-were missed. Ending a pass leaves the root, and otherwise takes time only for what was missed or has
-lapsed, so skipped contents cost nothing. The map reuses the memory of lapsed scopes, and doesn't
-shrink.
+Entering a scope takes constant time on average, even if it moves, and whatever it carries. Leaving
+one looks through its children only if some were missed. Ending a pass leaves the root, and
+otherwise takes time only for what was missed or has lapsed, so skipped contents cost nothing. The
+map reuses the memory of lapsed scopes, and doesn't shrink.
 
 Each lapsed entry gets its own copy of its path, so handing back a chain of nested states takes time
 and memory that grow as the square of its depth. A chain of 1,000 took 0.01 s and 13 MB, and one of
@@ -94,6 +146,8 @@ and memory that grow as the square of its depth. A chain of 1,000 took 0.01 s an
 [bench/main.stet](bench/main.stet) makes passes over 100,000 scopes with Int keys. On one core, a
 pass took about 2 ms if nothing had changed, 4 to 8 ms if the rows were shuffled, and 12 to 20 ms if
 all were replaced. Skipping their 1,000 parents took 0.03 ms.
+[bench/moves.stet](bench/moves.stet) has 100,000 named rows. A pass took about 2 ms if none moved,
+and 8 ms if all of them moved to another list.
 
 ## What's proved
 
@@ -101,26 +155,33 @@ These are proved for Text keys and Int states. Each call's own claims are in
 [visited.stet](visited.stet), and the laws about several calls are in [proved.stet](proved.stet) and
 [laws/](laws).
 
-- An entry that a pass visits keeps its state, whichever other scopes the pass enters and in
-  whatever order. Editing one entry's state changes no other.
-- A key is refused exactly when the pass has already used it in that scope. The refusal has that
-  scope's path with the key added, and changes nothing.
-- Each pass numbers a scope's children without keys from 0, one by one, whatever keyed siblings come
-  among them.
+- An entry that a pass visits keeps its state, whichever other scopes the pass enters or moves, and
+  in whatever order. Editing one entry's state changes no other.
+- A scope that a pass asks for by name keeps its state, wherever that is. Everything inside it comes
+  along, with its state, its grace and its misses. Nothing is left at the old paths, and no other
+  scope changes.
+- No two scopes have the same name, and `path_of_name` finds the one that has it, if any does.
+- A key is refused exactly when the pass has already used it in that scope, and a name when the pass
+  has used it anywhere. The refusal has the current scope's path with the key or the name added, and
+  changes nothing.
+- Each pass numbers a scope's children without keys from 0, one by one, whatever keyed or named
+  siblings come among them.
 - Ending a pass removes exactly the entries that lapse by the rule above. It never removes one that
-  the pass visited, or that's inside a scope that it skipped.
-- `end_pass` and `clear` return each entry that they remove just once, with its path and state, and
-  children before parents. The other calls by hand remove no state.
+  the pass visited, or that's still inside a scope that it skipped.
+- `end_pass` and `clear` return each entry that they remove just once, with its latest path and its
+  state, and children before parents. The other calls by hand remove no state.
 - An abandoned pass expires nothing and uses up no grace.
 - A scope with a grace of g keeps all of its states through g misses and loses them at the next,
   with any number of abandoned passes among those. It only goes sooner if a scope around it lapses.
-- `scope` and `next_scope` enter and leave as the calls by hand do. If the body fails, the scopes
-  that it was still in keep their contents, from its own scope inward, and no other scope is changed
-  on that account.
+  This law stops at a pass that carries the scope elsewhere, or fetches a named scope out of it.
+  What each move and each end of a pass does to its count of misses is still proved.
+- `scope`, `next_scope` and `named_scope` enter and leave as the calls by hand do. If the body
+  fails, the scopes that it was still in keep their contents, from its own scope inward, and no
+  other scope is changed on that account.
 - `run_pass` ends the pass as `end_pass` does if the body returns, and expires nothing if it fails.
 - Calls that are in order end, and don't panic, unless a map begins more than 2^63 - 1 passes.
 
-**Where the proofs stop.** The laws about `run_pass`, `scope` and `next_scope` cover a body that
+**Where the proofs stop.** The laws about `run_pass` and the three kinds of scope cover a body that
 makes any calls by hand that are in order, and then returns, fails, or abandons the pass and fails.
 Bodies that run other bodies are only tested. No proof covers running out of memory, or what your
 own body or `make` does besides calling the map.
@@ -131,7 +192,8 @@ swaps its map with a second map, if that one is in a body too.
 
 **Only tested.** `path_text`, the text of a `DuplicateKey`, and that a body's result or failure
 reaches its caller unchanged. The tests also compare the map with a plain model over random passes,
-which mix calls by hand with nested bodies that fail partway. And they try one state that's 100,000
-scopes deep, 50,000 siblings, record keys, and states that can't be copied. A script runs the
-example above in a program of its own, and proves a claim there that rests on this package's.
-Another proves the guards of a program that makes every call.
+which move named scopes and mix calls by hand with nested bodies that fail partway. And they try one
+state that's 100,000 scopes deep, 50,000 siblings, record keys, and states that can't be copied. A
+script runs the examples above in a program of its own, and proves a claim there that rests on this
+package's. Another proves the guards of a program that makes every call. A third checks that moves
+among 100,000 siblings are fast.

@@ -1,5 +1,5 @@
 #!/bin/sh
-# Adds the package to a new program, and runs the README's example there. That program has no claims
+# Adds the package to a new program, and runs the README's examples there. That program has no claims
 # of its own, so its `stet prove` has to pass too, which a `proved require` on a `pub` function of
 # ours could prevent.
 set -eu
@@ -11,9 +11,18 @@ trap 'rm -rf "$work"' EXIT
 stet new "$work/app" tool empty
 cd "$work/app"
 stet add "$package" local/visited
-sed -n '/^```stet$/,/^```$/p' "$package/README.md" | grep -v '^```' > src/main.stet
-stet prove
-test "$(stet run src/main.stet)" = "/search closed after 2 frames"
+
+# Takes an example's number, and what it should print.
+check_example() {
+  awk -v wanted="$1" '/^```/ { inside = /stet/ && ++count == wanted; next } inside' \
+    "$package/README.md" > src/main.stet
+  stet prove
+  test "$(stet run src/main.stet)" = "$2"
+}
+
+check_example 1 "/search closed after 2 frames"
+check_example 2 "/left/@doc is scrolled to 30
+/right/@doc is scrolled to 40"
 
 # A claim that rests on ours has them proved again for the program's own types, and without the
 # searches that are saved in proofs/found.

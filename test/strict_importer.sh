@@ -34,6 +34,11 @@ fn by_hand(edit map: Counts, names: [Str]) {
   map.skip_next()
   map.scope("b", _ => {})
   map.next_scope(_ => {})
+  map.enter_named("a")
+  map.skip_named("b") catch _ {}
+  map.named_scope("c", _ => {})
+  _ = map.path_of_name("a")
+  map.leave()
   _ = map.get(map.path())
   map.leave()
   _ = map.end_pass()
@@ -57,6 +62,8 @@ fn by_bodies(edit map: Counts, names: [Str]) {
       })
     }
 
+    root.named_scope("a", _ => {}) catch _ {}
+    if not root.is_in_pass() { panic("no body abandons the pass") }
     root.scope("a", _ => {}) catch _ {}
     if not root.is_in_pass() { panic("no body abandons the pass") }
     root.skip_next()
