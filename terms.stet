@@ -9,10 +9,6 @@ pub spec fn VisitedMap.has_same_states(self, before: VisitedMap<K, S>) -> Bool {
   @tree.has_same_states(before.tree)
 }
 
-internal spec fn VisitedMap.has_same_scopes(self, before: VisitedMap<K, S>) -> Bool {
-  identical(@tree, before.tree) and @pass == before.pass
-}
-
 // What `path` returns.
 pub spec fn VisitedMap.current_path(self) -> [Step<K>] {
   if @open.last() is some(scope) { @tree.path_of(scope.id) } else { [] }

@@ -85,7 +85,6 @@ pub fn stay_away(edit map: Counts, path: Route, grace: Size, passes: [Pass]) -> 
   spec parent = path[..path.size - 1]
   spec var absence = Absence {}
   for pass in passes {
-    invariant not map.is_in_pass()
     invariant if is_waiting(old map, old map, path, grace, 0) {
       has_aged(map, old map, path, grace, absence)
     }
@@ -172,7 +171,6 @@ fn begin_with_calls(edit map: Counts, path: Route, pass: Pass) {
 
   proof only_moves_change_paths(map, old map)
   proof lapses_as_one(map, path)
-  prove path.is_prefix_of(path)
 }
 
 // Inside a scope that the pass hasn't visited, nothing is visited, and nothing lapses unless it all

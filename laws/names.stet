@@ -59,12 +59,7 @@ pub fn drag_and_end_pass(edit map: Counts, name: Text) -> Route {
   to = map.path() + [:name(name)]
   map.skip_named(name)
   proof visited.fetch_spares_visited(map, old map, name, keeps_contents: true)
-  spec dragged = map
-  while map.path().size > 0 {
-    invariant map.has_same_scopes(dragged)
-
-    map.leave()
-  }
+  while map.path().size > 0 { map.leave() }
 
   proof visited.spares_visited_and_skipped(map)
   prove every path: Route {

@@ -79,6 +79,7 @@ internal proof fn paths_are_kept<K: Key + Copy + Owned, S: Owned>(
         and identical(map.state_at(path), before.state_at(path))
     }
   } by {
+    // The path leads to the same scope, which can't have changed without a visit.
     if not map.is_rerouted(before, path) { unmoved_path_stays(map, before, path) }
   }
 
@@ -104,12 +105,6 @@ internal proof fn fetch_spares_visited<K: Key + Copy + Owned, S: Owned>(
     map.was_visited(path) == (before.was_visited(path) or path == to)
       and if before.was_visited(path) { map.visits_at(path) == before.visits_at(path) }
   } by {
-    prove not before.was_visited(to) by {
-      if before.tree.locate(to) is some(id) {
-        prove before.tree.step_of(id) == :name(name) and before.tree.named(name) == id
-      }
-    }
-
     if to.is_prefix_of(path) {
       prefix_was_visited(before, path, to.size)
       prefix_was_visited(before, from + path[to.size..], from.size)

@@ -86,7 +86,6 @@ proof fn only_root_is_left<K: Key + Copy + Owned, S: Owned>(tree: Tree<K, S>) {
   require tree.child_count(tree.root) == 0
 
   claim every id: ScopeId<K, S> { id == tree.root or not tree.has(id) } by {
-    parent_is_one_step_up(tree, id)
     if tree.path_of(id).size > 0 { prefix_is_located(tree, tree.path_of(id), 1) }
   }
 }

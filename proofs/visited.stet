@@ -334,9 +334,7 @@ proof fn children_are_unvisited<K: Key + Copy + Owned, S: Owned>(
 ) {
   require visits_are_sound(scopes, pass) and not is_visited(scopes, pass, id)
 
-  claim every step: Step<K> { not has_visited_child(scopes, pass, id, step) } by {
-    if scopes.child_of(id, step) is some(child) { prove scopes.parent_of(child) == id }
-  }
+  claim every step: Step<K> { not has_visited_child(scopes, pass, id, step) }
 }
 
 proof fn outer_is_visited<K: Key + Copy + Owned, S: Owned>(
@@ -457,10 +455,6 @@ proof fn visit_is_sound<K: Key + Copy + Owned, S: Owned>(
   claim missed_scopes_are_sound(after, pass, now_open, missed)
 
   prove every id: ScopeId<K, S> { is_open(now_open, id) == (is_open(open, id) or id == child) }
-
-  prove every id: ScopeId<K, S> {
-    is_noted(after, pass, now_open, id) == (is_noted(before, pass, open, id) and id != child)
-  }
 }
 
 spec fn visits_in<K: Key + Copy + Owned, S: Owned>(scopes: Tree<K, S>, path: [Step<K>]) -> Visits? {
@@ -498,8 +492,4 @@ proof fn scopes_are_carried<K: Key + Copy + Owned, S: Owned>(
   require every id: ScopeId<K, S> { after.visits_of(id) == before.visits_of(id) }
 
   claim is_carried(after, before, from, to)
-
-  prove every path: List<Step<K>> {
-    if to.is_prefix_of(path) { to + path[to.size..] == path }
-  }
 }
