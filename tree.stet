@@ -166,7 +166,7 @@ pub fn Tree.named(self, name: K) -> ScopeId<K, S>? {
 
 // Makes a named scope a child of `parent`, which mustn't be inside it. Its contents are linked to
 // it and not to their paths, so they come along at no cost.
-pub fn Tree.move(edit self, id: ScopeId<K, S>, parent: ScopeId<K, S>) {
+internal fn Tree.move(edit self, id: ScopeId<K, S>, parent: ScopeId<K, S>) {
   require @scopes.has(id) and @scopes.has(parent)
   proved require @step_of(id) is some(:name(_)) and not @path_of(id).is_prefix_of(@path_of(parent))
 
@@ -189,7 +189,7 @@ pub fn Tree.move(edit self, id: ScopeId<K, S>, parent: ScopeId<K, S>) {
 
 // The child at position `guess` is tried first. Most passes repeat the one before, so that usually
 // saves hashing the key. If the step is a name that's in use, its scope has to be moved here first.
-pub fn Tree.child_or_insert(
+internal fn Tree.child_or_insert(
   edit self,
   parent: ScopeId<K, S>,
   step: Step<K>,

@@ -1,7 +1,7 @@
 #!/bin/sh
-# Adds the package to a new program, and runs the README's examples there. That program has no claims
-# of its own, so its `stet prove` has to pass too, which a `proved require` on a `pub` function of
-# ours could prevent.
+# Adds the package to a new program, and runs the README's examples there. That program has no
+# claims of its own, so its `stet prove` has to pass with nothing to prove, which a `proved require`
+# on a `pub` function of ours would prevent.
 set -eu
 
 package=$(pwd)
@@ -16,7 +16,8 @@ stet add "$package" local/visited
 check_example() {
   awk -v wanted="$1" '/^```/ { inside = /stet/ && ++count == wanted; next } inside' \
     "$package/README.md" > src/main.stet
-  stet prove
+  stet prove > "$work/report" 2>&1 || { cat "$work/report"; exit 1; }
+  if grep '^Proved' "$work/report"; then exit 1; fi
   test "$(stet run src/main.stet)" = "$2"
 }
 
