@@ -37,11 +37,13 @@ fn draw_rows(edit map: Rows) -> Int {
 // Keeps both lists' contents, and puts just one row in one of them.
 fn drag_row(edit map: Rows, target: Int) {
   for list in 0..2 {
-    map.enter(list)
-    map.keep_contents()
-    if list == target { map.skip_named(0) }
-    map.leave()
+    map.scope(list, (edit rows) => {
+      rows.keep_contents()
+      if list == target { rows.skip_named(0) }
+    })
   }
+
+  if map.get([:key(target), :name(0)]) != 0 { panic("the row didn't arrive") }
 }
 
 fn time_passes<E>(caption: Str, edit map: Rows, passes: Int, draw: fn(edit Rows, Int) fails E) {
