@@ -1,29 +1,42 @@
 # Notes
 
 ## Open questions
-None.
+- May a pass use a key or a name again once it has closed that scope? For now it may not, if it had
+  already entered or skipped the scope: the second use fails with `DuplicateKey`, and the scope
+  starts afresh in the next pass. The ticket says that a closed scope starts afresh "when it's next
+  entered", but it doesn't set aside rules 2 and 12, and SPEC.md says the same of keys.
 
 ## Rules that must always hold
-1. An entry that I visit in every pass keeps its state, however I reorder its keyed siblings.
-2. If I use a key twice in one scope during a pass, I'm told, and the two never share a state.
+1. An entry that I visit in every pass keeps its state until I close it, however I reorder its keyed
+   siblings.
+2. If I use a key twice in one scope during a pass, I'm told, even if I closed its scope in between.
+   The two never share a state.
 3. However scopes have moved, every entry that lapses is handed back to me exactly once. No state
    just disappears.
 4. I get children back before their latest parents.
 5. A pass that I abandon expires nothing, and uses up nobody's grace.
-6. What's inside a scope that I skip is kept, though a named scope moves out if I ask for it.
-7. A scope that I stop visiting lapses when its grace period is over, no sooner and no later.
+6. What's inside a scope that I skip is kept unless I close it, though a named scope moves out if I
+   ask for it.
+7. A scope that I stop visiting, and don't close, lapses when its grace period is over, no sooner
+   and no later.
 8. Scopes without keys are numbered from 0 in each pass, one by one, whatever their keyed and named
-   siblings do.
+   siblings do, and whichever of them I close.
 9. If a body fails and I catch that, I lose nothing in its scope that it hadn't reached. A named
    scope that it would have fetched from elsewhere is left to its latest parent.
 10. Calls that I make in order return. One that's out of order panics, and so does a body that gets
     out of its scope or its pass.
-11. A scope that I ask for by name in every pass keeps its state wherever I put it, and moving it
-    loses or ages nothing inside it.
-12. No two scopes ever have the same name, and if I use a name twice in a pass, I'm told.
+11. A scope that I ask for by name in every pass keeps its state wherever I put it, until I close
+    it, and moving it loses or ages nothing inside it.
+12. No two scopes ever have the same name, and if I use a name twice in a pass, I'm told, even if I
+    closed its scope in between.
+13. Every entry that I close comes back from that call, children first, and is never handed back
+    again.
+14. Closing a scope loses no state outside it, and nothing outside it lapses sooner or later for
+    that.
 
 ## Other rules
-- A scope that was never asked for a state isn't handed back when it lapses, though its contents are.
+- A scope that was never asked for a state isn't handed back when it lapses or is closed, though its
+  contents are.
 - The root scope, whose path is empty, can have a state too. It never lapses, and `clear` returns it.
 - Lapsed entries come in the same order for the same calls, but only "children first" is promised.
 - A key or a name that returns after its scope has lapsed, or the map was cleared, starts afresh,
@@ -38,7 +51,8 @@ None.
 - A negative grace panics.
 - If `make` fails, `state` passes the failure on, and the scope stays open with no state.
 - A body may put back a copy of the map that was made in that same body, which drops the states made
-  since. If it puts any other copy or map in its place, it panics as it ends.
+  since and brings back those closed since. If it puts any other copy or map in its place, it panics
+  as it ends.
 - A map has no identity, so swapping two maps isn't noticed if each is in a body that looks the
   same, as two `run_pass` bodies do if their maps have begun as many passes.
 - A body that abandons its pass and begins another only panics as it ends, so that pass may have run.
