@@ -1,60 +1,9 @@
 // Scopes that are entered by name, and move. In these paths, "@doc" is a name and "left" is a key.
 
-import visited { DuplicateKey, Lapsed, Step, VisitedMap, path_text }
+import visited { DuplicateKey, VisitedMap, path_text }
+import ./paths { find, finish, go, leave_all, make, pass, place_of, steps }
 
 type Docks = VisitedMap<Text, Int>
-
-fn steps(path: Str) -> List<Step<Text>> {
-  path.split('/')
-    .filter(word => not word.is_empty())
-    .map(word => if word.strip_prefix("@") is some(name) { :name(name) } else { :key(word) })
-}
-
-// Enters each scope on a path, starting from the current one.
-fn go(edit map: Docks, path: Str) {
-  for step in steps(path) {
-    match step {
-      :key(key) => map.enter(key)
-      :name(name) => map.enter_named(name)
-      :nth(_) => map.enter_next()
-    }
-  }
-}
-
-// Goes on along the path, and gives its last scope a state.
-fn make(edit map: Docks, path: Str, state: Int) {
-  go(edit map, path)
-  expect map.state(() => state) == state
-}
-
-// Goes on along the path, and returns the state that's there already, or else -1.
-fn find(edit map: Docks, path: Str) -> Int {
-  go(edit map, path)
-  map.state(() => -1)
-}
-
-fn leave_all(edit map: Docks) {
-  for _ in map.path() { map.leave() }
-}
-
-// Ends the pass, and describes what lapsed, as in "/a/@b=1 /a=2".
-fn finish(edit map: Docks) -> Text {
-  leave_all(edit map)
-  map.end_pass().map(entry => "{path_text(entry.path)}={entry.state}").join(" ")
-}
-
-// Runs a pass that only enters these paths, each from the root.
-fn pass(edit map: Docks, paths: [Str]) -> Text {
-  map.begin_pass()
-  for path in paths {
-    go(edit map, path)
-    leave_all(edit map)
-  }
-
-  finish(edit map)
-}
-
-fn place_of(map: Docks, name: Str) -> Text? { path_text(try map.path_of_name(name)) }
 
 // Returns a map that has /left = 7, /left/@doc = 1, /left/@doc/scroll = 40 and an empty /right.
 fn docked_left() -> Docks {

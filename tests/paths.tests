@@ -1,0 +1,62 @@
+// Helpers that take paths as text. In these, "@doc" is a name and "left" is a key.
+
+import visited { Lapsed, Step, VisitedMap, path_text }
+
+type Views = VisitedMap<Text, Int>
+
+pub fn steps(path: Str) -> List<Step<Text>> {
+  path.split('/')
+    .filter(word => not word.is_empty())
+    .map(word => if word.strip_prefix("@") is some(name) { :name(name) } else { :key(word) })
+}
+
+// Enters each scope on a path, starting from the current one.
+pub fn go(edit map: Views, path: Str) {
+  for step in steps(path) {
+    match step {
+      :key(key) => map.enter(key)
+      :name(name) => map.enter_named(name)
+      :nth(_) => map.enter_next()
+    }
+  }
+}
+
+// Goes on along the path, and gives its last scope a state.
+pub fn make(edit map: Views, path: Str, state: Int) {
+  go(edit map, path)
+  expect map.state(() => state) == state
+}
+
+// Goes on along the path, and returns the state that's there already, or else -1.
+pub fn find(edit map: Views, path: Str) -> Int {
+  go(edit map, path)
+  map.state(() => -1)
+}
+
+pub fn leave_all(edit map: Views) {
+  for _ in map.path() { map.leave() }
+}
+
+// Describes entries, as in "/a/@b=1 /a=2".
+pub fn describe(entries: [Lapsed<Text, Int>]) -> Text {
+  entries.map(entry => "{path_text(entry.path)}={entry.state}").join(" ")
+}
+
+// Ends the pass, and describes what lapsed.
+pub fn finish(edit map: Views) -> Text {
+  leave_all(edit map)
+  describe(map.end_pass())
+}
+
+// Runs a pass that only enters these paths, each from the root.
+pub fn pass(edit map: Views, paths: [Str]) -> Text {
+  map.begin_pass()
+  for path in paths {
+    go(edit map, path)
+    leave_all(edit map)
+  }
+
+  finish(edit map)
+}
+
+pub fn place_of(map: Views, name: Str) -> Text? { path_text(try map.path_of_name(name)) }
