@@ -80,6 +80,9 @@ pub fn Tree.new() -> Tree<K, S> {
   Tree { scopes, root }
 }
 
+// An id is never given out again, so this stays false once the scope has been removed.
+pub fn Tree.has(self, id: ScopeId<K, S>) -> Bool { @scopes.has(id) }
+
 pub fn Tree.state(self, id: ScopeId<K, S>) -> edit S? { try @scopes.at(id).state }
 
 pub fn Tree.set_state(edit self, id: ScopeId<K, S>, take state: S) {
@@ -405,8 +408,6 @@ fn Tree.remove_leaf(edit self, leaf: ScopeId<K, S>) -> ScopeId<K, S> {
 }
 
 // The claims are written in terms of these definitions, which are never compiled.
-
-pub spec fn Tree.has(self, id: ScopeId<K, S>) -> Bool { @scopes.has(id) }
 
 pub spec fn Tree.parent_of(self, id: ScopeId<K, S>) -> ScopeId<K, S>? {
   (try (try @scopes.get(id)).link).parent

@@ -69,7 +69,8 @@ pub type VisitedMap<K: Key + Copy + Owned, S: Owned> {
 
   // The scopes that this pass has missed, which are noted as it leaves their parents. Ending the
   // pass looks only at these, so it costs nothing for a scope that's unchanged or skipped. A named
-  // scope stays listed even if the pass then asks for it elsewhere, since finding it would be slow.
+  // scope stays listed even if the pass then asks for it elsewhere, and so does any that's closed,
+  // since finding it would be slow.
   missed: List<ScopeId<K, S>> = [],
 }
   claim @open.is_empty() or @held.depth <= @open.size
@@ -465,6 +466,23 @@ pub fn VisitedMap.next_scope<K: Key + Copy + Owned, S: Owned, R: Owned, E>(
   @run_and_leave(body)
 }
 
+// Removes the scope at this path and everything inside it, whatever their grace, and returns their
+// entries, children first. This works between passes too. It isn't a visit, and abandoning the pass
+// doesn't undo it.
+pub fn VisitedMap.close(edit self, path: [Step<K>]) -> List<Lapsed<K, S>> {
+  require not @is_open_at(path), "a scope can't be closed until the pass has left it"
+
+  var closed = List<Lapsed<K, S>>()
+  id = @tree.find(path) else return closed
+  if @is_in_pass() and @tree.visits(id).last_pass == @pass {
+    // If its parent still counted it, that would hide a sibling that the pass misses.
+    if @is_open_at(path[..path.size - 1]) { @open[path.size - 1].children_entered -= 1 }
+  }
+
+  @tree.remove(id, edit closed)
+  closed
+}
+
 // Removes every entry, whatever its grace, and returns them children first. Call it when you're
 // done with the map, if its states need cleaning up.
 pub fn VisitedMap.clear(edit self) -> List<Lapsed<K, S>> {
@@ -485,6 +503,11 @@ pub fn VisitedMap.clear(edit self) -> List<Lapsed<K, S>> {
 internal fn out_of_pass_numbers() -> never { panic("a map can't run more than 2^63 - 1 passes") }
 
 fn VisitedMap.current(self) -> edit OpenScope<K, S> { @open[@open.size - 1] }
+
+// Whether the pass has entered the scope at this path, and hasn't left it yet.
+fn VisitedMap.is_open_at(self, path: [Step<K>]) -> Bool {
+  path.size < @open.size and @tree.find(path) == @open[path.size].id
+}
 
 // This is apart from `state` for the proofs' sake, since that can't have claims.
 fn VisitedMap.set_state(edit self, take state: S) {
@@ -685,7 +708,8 @@ fn note_missed<K: Key + Copy + Owned, S: Owned>(
 }
 
 // Uses up one pass of each missed scope's grace, or removes the scope if it has none left. One
-// that the pass has since visited under another parent wasn't missed after all.
+// that the pass has since visited under another parent wasn't missed after all, and one that it has
+// closed is gone already.
 fn expire<K: Key + Copy + Owned, S: Owned>(
   edit scopes: Tree<K, S>,
   pass: Int,
@@ -703,6 +727,7 @@ fn expire<K: Key + Copy + Owned, S: Owned>(
     invariant scopes.accounts_for(old scopes, lapsed)
     invariant has_expired(scopes, old scopes, pass, missed[..done])
 
+    if not scopes.has(id) { continue }
     spec previous = scopes
     prove not is_doomed(old scopes, pass, missed[..done], (old scopes).path_of(id))
     visits = scopes.visits(id)

@@ -1,13 +1,17 @@
-// Helpers that take paths as text. In these, "@doc" is a name and "left" is a key.
+// Helpers that take paths as text. In these, "@doc" is a name, "#0" a number and "left" a key.
 
 import visited { Lapsed, Step, VisitedMap, path_text }
 
 type Views = VisitedMap<Text, Int>
 
 pub fn steps(path: Str) -> List<Step<Text>> {
-  path.split('/')
-    .filter(word => not word.is_empty())
-    .map(word => if word.strip_prefix("@") is some(name) { :name(name) } else { :key(word) })
+  path.split('/').filter(word => not word.is_empty()).map(step_from)
+}
+
+fn step_from(word: Str) -> Step<Text> {
+  if word.strip_prefix("@") is some(name) { return :name(name) }
+  if word.strip_prefix("#")?.to_int() is some(number) { return :nth(number) }
+  :key(word)
 }
 
 // Enters each scope on a path, starting from the current one.
