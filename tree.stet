@@ -83,6 +83,12 @@ pub fn Tree.new() -> Tree<K, S> {
 // An id is never given out again, so this stays false once the scope has been removed.
 pub fn Tree.has(self, id: ScopeId<K, S>) -> Bool { @scopes.has(id) }
 
+pub fn Tree.parent_of(self, id: ScopeId<K, S>) -> ScopeId<K, S>? {
+  (try (try @scopes.get(id)).link).parent
+}
+
+pub fn Tree.step_of(self, id: ScopeId<K, S>) -> Step<K>? { (try (try @scopes.get(id)).link).step }
+
 pub fn Tree.state(self, id: ScopeId<K, S>) -> edit S? { try @scopes.at(id).state }
 
 pub fn Tree.set_state(edit self, id: ScopeId<K, S>, take state: S) {
@@ -277,6 +283,19 @@ pub fn Tree.path(self, id: ScopeId<K, S>) -> List<Step<K>> {
   steps
 }
 
+// Lists a scope and every scope inside it.
+pub fn Tree.subtree(self, top: ScopeId<K, S>) -> List<ScopeId<K, S>> {
+  require @scopes.has(top)
+
+  var found: List<ScopeId<K, S>> = [top], done = 0
+  while done < found.size {
+    for _, child in @children(found[done]) { found.push(child) }
+    done += 1
+  }
+
+  found
+}
+
 // Removes a scope and everything inside it, and adds their states to `lapsed`, children first. The
 // root only loses its state and its contents.
 pub fn Tree.remove(edit self, top: ScopeId<K, S>, edit lapsed: List<Lapsed<K, S>>) {
@@ -408,14 +427,6 @@ fn Tree.remove_leaf(edit self, leaf: ScopeId<K, S>) -> ScopeId<K, S> {
 }
 
 // The claims are written in terms of these definitions, which are never compiled.
-
-pub spec fn Tree.parent_of(self, id: ScopeId<K, S>) -> ScopeId<K, S>? {
-  (try (try @scopes.get(id)).link).parent
-}
-
-pub spec fn Tree.step_of(self, id: ScopeId<K, S>) -> Step<K>? {
-  (try (try @scopes.get(id)).link).step
-}
 
 pub spec fn Tree.state_of(self, id: ScopeId<K, S>) -> S? { (try @scopes.get(id)).state }
 

@@ -66,3 +66,9 @@ test "a name goes with its scope, and not with a key that's equal to it" {
   tree.remove(try tree.find([:key("a")]), edit lapsed)
   expect tree.named("b") is none and tree.names.is_empty()
 }
+
+test "a subtree has a scope and those inside it, and no others" {
+  tree = sample()
+  expect tree.subtree(try tree.find([:key("a")])).map(id => tree.path(id).size) == [1, 2, 3]
+  expect tree.subtree(tree.root).size == 5
+}

@@ -5,6 +5,7 @@ pub module
 
 part terms, proofs/visited, proofs/moves
 
+import hint
 import ./tree { ScopeId, Tree, Visits }
 
 // One part of a path: `:key(k)`, `:name(k)`, or `:nth(n)` for a scope that was entered by order of
@@ -72,6 +73,11 @@ pub type VisitedMap<K: Key + Copy + Owned, S: Owned> {
   // scope stays listed even if the pass then asks for it elsewhere, and so does any that's closed,
   // since finding it would be slow.
   missed: List<ScopeId<K, S>> = [],
+
+  // What this pass has visited and then closed, which still counts as used. The steps are listed by
+  // parent, and aren't in OpenScope since that would slow down every pass.
+  closed_steps: Map<ScopeId<K, S>, Set<Step<K>>> = Map(),
+  closed_names: Set<K> = Set(),
 }
   claim @open.is_empty() or @held.depth <= @open.size
   claim visits_are_sound(@tree, @pass)
@@ -123,6 +129,8 @@ pub fn VisitedMap.begin_pass(edit self) {
   @tree.set_visits(@tree.root, @tree.visits(@tree.root).renewed(@pass))
   @open.push(OpenScope { id: @tree.root })
   @held = Hold {}
+  @closed_steps.clear()
+  @closed_names.clear()
 }
 
 // Enters the scope that has this key inside the current one. If the pass has already used the key
@@ -468,15 +476,26 @@ pub fn VisitedMap.next_scope<K: Key + Copy + Owned, S: Owned, R: Owned, E>(
 
 // Removes the scope at this path and everything inside it, whatever their grace, and returns their
 // entries, children first. This works between passes too. It isn't a visit, and abandoning the pass
-// doesn't undo it.
+// doesn't undo it. A key or a name that the pass has used stays used until the next pass.
 pub fn VisitedMap.close(edit self, path: [Step<K>]) -> List<Lapsed<K, S>> {
   require not @is_open_at(path), "a scope can't be closed until the pass has left it"
 
   var closed = List<Lapsed<K, S>>()
   id = @tree.find(path) else return closed
   if @is_in_pass() and @tree.visits(id).last_pass == @pass {
-    // If its parent still counted it, that would hide a sibling that the pass misses.
-    if @is_open_at(path[..path.size - 1]) { @open[path.size - 1].children_entered -= 1 }
+    for inner in @tree.subtree(id) {
+      @closed_steps.swap_remove(inner)
+      if @tree.visits(inner).last_pass == @pass and @tree.step_of(inner) is some(:name(name)) {
+        @closed_names.add(name)
+      }
+    }
+
+    parent = @tree.parent_of(id) else panic("the root is open")
+    depth = path.size - 1
+    @closed_steps.get_or_insert(parent, Set()).add(path[depth])
+
+    // If the scope were still counted, that would hide a sibling that the pass misses.
+    if depth < @open.size and @open[depth].id == parent { @open[depth].children_entered -= 1 }
   }
 
   @tree.remove(id, edit closed)
@@ -509,6 +528,14 @@ fn VisitedMap.is_open_at(self, path: [Step<K>]) -> Bool {
   path.size < @open.size and @tree.find(path) == @open[path.size].id
 }
 
+// Whether the pass has used this step, for a scope that it has since closed.
+fn VisitedMap.has_closed(self, step: Step<K>) -> Bool {
+  // Most passes close nothing, and they're slower if these lookups are part of `enter_step`.
+  hint.no_inline()
+  if step is :name(name) { return @closed_names.has(name) }
+  @closed_steps.get(@current().id) is some(steps) and steps.has(step)
+}
+
 // This is apart from `state` for the proofs' sake, since that can't have claims.
 fn VisitedMap.set_state(edit self, take state: S) {
   proved require @is_in_pass()
@@ -519,7 +546,7 @@ fn VisitedMap.set_state(edit self, take state: S) {
   @tree.set_state(@current().id, state)
 }
 
-// Returns false, and changes nothing, if this pass has already visited the scope.
+// Returns false, and changes nothing, if this pass has already used the step.
 fn VisitedMap.enter_step(edit self, step: Step<K>) -> Bool {
   proved require @is_in_pass() and if step is :nth(number) { number == @next_number() }
 
@@ -542,6 +569,7 @@ fn VisitedMap.enter_step(edit self, step: Step<K>) -> Bool {
   }
 
   proof count_is_small(@tree, @pass, @open[@open.size - 1])
+  if not @closed_steps.is_empty() and @has_closed(step) { return false }
   if step is :name(name) and @tree.named(name) is some(id) {
     // The open scopes have all been visited, so this also stops a scope from moving into itself.
     if @tree.visits(id).last_pass == @pass { return false }

@@ -2,7 +2,7 @@
 
 import sim
 import tasks
-import visited { VisitedMap, path_text }
+import visited { DuplicateKey, VisitedMap, path_text }
 import ./paths { describe, find, finish, go, leave_all, make, pass, place_of, steps }
 
 type Docs = VisitedMap<Text, Int>
@@ -179,6 +179,57 @@ test "a named scope is closed where it is now, and not with its old parent" {
   expect close(edit map, "/docs/a") == "/docs/a/scroll=40 /docs/a=1"
   expect place_of(map, "find") == "/docs/b/@find"
   expect close(edit map, "/docs/b") == "/docs/b/@find=5 /docs/b=2"
+  expect finish(edit map) == ""
+}
+
+test "a key that the pass has used is still reported once its scope is closed" {
+  is_abandoned = each(false, true)
+  var map = two_docs()
+  map.begin_pass()
+  map.enter("docs")
+  visit(edit map, "b")
+  expect close(edit map, "/docs/b") == "/docs/b=2"
+  refusal = DuplicateKey { path: steps("/docs/b") }
+  expect map.enter("b") fails refusal
+  expect map.skip("b") fails refusal
+  expect map.scope("b", _ => panic("this body isn't run")) fails refusal
+
+  // It's only used up as a key, in that scope, and for that pass.
+  visit(edit map, "@b/b")
+  if is_abandoned { map.abandon_pass() } else { expect finish(edit map) == "" }
+  map.begin_pass()
+  make(edit map, "docs/b", 9)
+}
+
+test "a name that the pass has used is still reported once its scope is closed" {
+  closed = each("/docs/a/@find", "/docs/a", "/docs")
+  is_abandoned = each(false, true)
+  var map = two_docs()
+  map.begin_pass()
+  visit(edit map, "docs/a/@find")
+  _ = close(edit map, closed)
+  map.enter("other")
+  expect map.enter_named("find") fails DuplicateKey { path: steps("/other/@find") }
+  expect map.skip_named("find") fails DuplicateKey { .. }
+  expect map.path_of_name("find") is none
+
+  if is_abandoned { map.abandon_pass() } else { _ = finish(edit map) }
+  map.begin_pass()
+  make(edit map, "@find", 9)
+}
+
+test "a key or a name that the pass hasn't used starts afresh in the pass that closes it" {
+  var map = two_docs()
+  map.begin_pass()
+  map.enter("docs")
+  expect close(edit map, "/docs/b") == "/docs/b=2"
+  make(edit map, "b", 8)
+  map.leave()
+
+  // This only carries the name along.
+  map.skip("a")
+  expect close(edit map, "/docs/a") == all_of_a
+  make(edit map, "@find", 9)
   expect finish(edit map) == ""
 }
 
