@@ -14,10 +14,12 @@ data Entry { path: Route, state: Int? = none, grace: Int = 0, missed: Int = 0 }
 data Model {
   entries: List<Entry> = [Entry { path: [] }],
   current: Route = [],
+
+  // What this pass has used, even if it has since been closed.
   visited: List<Route> = [[]],
   kept: List<Route> = [],
 
-  // The paths that this pass has moved entries from.
+  // The paths that this pass has moved entries from, or closed.
   vacated: List<Route> = [],
 }
 
@@ -70,6 +72,15 @@ fn Model.skip(edit self, step: Step<Name>) -> Route? {
 
 fn Model.leave(edit self) { @current = parent_of(@current) }
 
+// Returns the entries that are closed, in no particular order.
+fn Model.close(edit self, path: Route) -> List<Entry> {
+  closed = @entries.filter(entry => is_within(entry.path, path))
+  @entries.retain(entry => not closed.has(entry))
+  @vacated.append(closed.map(entry => entry.path))
+  if path.is_empty() { @entries.push(Entry { path }) }
+  closed
+}
+
 // What a failure does to the scopes that are open inside `outer`.
 fn Model.fail_back_to(edit self, outer: Route) {
   @kept.append(@visited.filter(path => path.size > outer.size and is_within(@current, path)))
@@ -105,9 +116,22 @@ type Call =
   | state
   | keep_contents
   | set_grace(Grace)
+  | close(Target)
   | scope(Name, Body)
   | next_scope(Body)
   | named_scope(Name, Body)
+
+// A made-up path seldom has a scope, so the others count through the paths that the model has, or
+// back through those that the pass has used.
+type Target = path(Route) | existing(u8) | used(u8)
+
+fn Model.path_for(self, target: Target) -> Route {
+  match target {
+    :path(path) => path
+    :existing(number) => @entries[number % @entries.size].path
+    :used(number) => @visited[@visited.size - 1 - number % @visited.size]
+  }
+}
 
 // A body catches the failures of the bodies inside it, unless they've abandoned the pass. It only
 // leaves the scopes that are still open if it's going to return.
@@ -115,7 +139,7 @@ data Body { calls: List<Call>, ending: Ending }
 type Ending = return_normally | give_up | abandon_and_give_up
 data GaveUp { has_abandoned: Bool }
 
-type Event = pass_by_hand(Body) | run_pass(Body) | clear
+type Event = pass_by_hand(Body) | run_pass(Body) | close(Target) | clear
 
 type Numbers = VisitedMap<Name, Int>
 
@@ -142,6 +166,7 @@ fn Trial.run_event(edit self, edit map: Numbers, event: Event) {
       expect body.ending is :return_normally
       @check_lapsed(map, lapsed, @model.end_pass())
     }
+    :close(target) => @close(edit map, @model.path_for(target))
     :clear => {
       lapsed = map.clear()
       @check_lapsed(map, lapsed, replace(edit @model, Model {}).entries)
@@ -198,6 +223,10 @@ fn Trial.make_call(edit self, edit map: Numbers, call: Call) fails GaveUp {
       @model.entry(copy @model.current).grace = passes
       map.set_grace(passes)
     }
+    :close(target) => {
+      path = @model.path_for(target)
+      if not is_within(@model.current, path) { @close(edit map, path) }
+    }
     :scope(name, body) => @run_scope(edit map, :key(name), body)
     :next_scope(body) => @run_scope(edit map, @model.next_step(), body)
     :named_scope(name, body) => @run_scope(edit map, :name(name), body)
@@ -226,6 +255,11 @@ fn Trial.run_scope(edit self, edit map: Numbers, step: Step<Name>, body: Body) f
 
   expect repeated is none and body.ending is :return_normally
   @model.leave()
+}
+
+fn Trial.close(edit self, edit map: Numbers, path: Route) {
+  closed = map.close(path)
+  @check_lapsed(map, closed, @model.close(path))
 }
 
 fn repeated_path(call: fn() fails DuplicateKey<Name>) -> Route? {
@@ -279,17 +313,24 @@ test "the map agrees with the model" (events: List<Event>) { check_against_model
 // Generated lists are short, and seldom return to a nested scope. These are shaped like real
 // passes.
 test "the map agrees with the model over many passes" (seed: u64) {
-  check_against_model(random_passes(seed, has_names: false))
+  check_against_model(random_passes(seed, Mix {}))
 }
 
 test "the map agrees with the model over many passes that move named scopes" (seed: u64) {
-  check_against_model(random_passes(seed, has_names: true))
+  check_against_model(random_passes(seed, Mix { has_names: true }))
 }
 
-fn random_passes(seed: u64, has_names: Bool) -> List<Event> {
+test "the map agrees with the model over many passes that close scopes" (seed: u64) {
+  check_against_model(random_passes(seed, Mix { has_names: true, has_closes: true }))
+}
+
+data Mix { has_names: Bool = false, has_closes: Bool = false }
+
+fn random_passes(seed: u64, mix: Mix) -> List<Event> {
   var rng = random.new(seed), events = List<Event>()
   for _ in 0..25 {
-    body = random_body(edit rng, 3, has_names)
+    if mix.has_closes and rng.below(4) == 0 { events.push(:close(random_target(edit rng))) }
+    body = random_body(edit rng, 3, mix)
     events.push(if rng.below(2) == 0 { :pass_by_hand(body) } else { :run_pass(body) })
   }
 
@@ -297,30 +338,30 @@ fn random_passes(seed: u64, has_names: Bool) -> List<Event> {
 }
 
 // A body that gives up does so partway, perhaps inside scopes that it entered by hand.
-fn random_body(edit rng: random.Rng, levels: Int, has_names: Bool) -> Body {
+fn random_body(edit rng: random.Rng, levels: Int, mix: Mix) -> Body {
   var calls = List<Call>()
-  add_scope_body(edit calls, edit rng, levels, has_names)
+  add_scope_body(edit calls, edit rng, levels, mix)
   if rng.below(5) > 0 { return Body { calls, ending: :return_normally } }
   calls.truncate(rng.below(calls.size + 1))
   Body { calls, ending: if rng.below(6) == 0 { :abandon_and_give_up } else { :give_up } }
 }
 
-fn add_scope_body(edit calls: List<Call>, edit rng: random.Rng, levels: Int, has_names: Bool) {
+fn add_scope_body(edit calls: List<Call>, edit rng: random.Rng, levels: Int, mix: Mix) {
   if rng.below(4) > 0 { calls.push(:state) }
   if rng.below(4) == 0 { calls.push(:set_grace(rng.below(4))) }
   if levels == 0 { return }
   var used = List<Name>()
   for _ in 0..rng.below(6) {
     name = Name.all[rng.below(3)]
-    call: Call = match rng.below(if has_names { 14 } else { 10 }) {
+    call: Call = match rng.below(if mix.has_names { 14 } else { 10 }) {
       0 => :skip(name)
       1 => :skip_next
       2 => :keep_contents
       3 => :enter_next
-      4 => :next_scope(random_body(edit rng, levels - 1, has_names))
-      5 | 6 => :scope(name, random_body(edit rng, levels - 1, has_names))
+      4 => :next_scope(random_body(edit rng, levels - 1, mix))
+      5 | 6 => :scope(name, random_body(edit rng, levels - 1, mix))
       10 => :skip_named(name)
-      11 | 12 => :named_scope(name, random_body(edit rng, levels - 1, has_names))
+      11 | 12 => :named_scope(name, random_body(edit rng, levels - 1, mix))
       13 => :enter_named(name)
       else => :enter(name)
     }
@@ -329,10 +370,15 @@ fn add_scope_body(edit calls: List<Call>, edit rng: random.Rng, levels: Int, has
 
     // If a name is refused, its calls are made in the scope around it, which is a fair pass too.
     if call is :enter_next | :enter_named(_) or (call is :enter(_) and not used.has(name)) {
-      add_scope_body(edit calls, edit rng, levels - 1, has_names)
+      add_scope_body(edit calls, edit rng, levels - 1, mix)
       calls.push(:leave)
     }
 
     if call is :enter(_) | :skip(_) | :scope(_, _) { used.push(name) }
+    if mix.has_closes and rng.below(5) == 0 { calls.push(:close(random_target(edit rng))) }
   }
+}
+
+fn random_target(edit rng: random.Rng) -> Target {
+  if rng.below(2) == 0 { :existing(u8(rng.below(256))) } else { :used(u8(rng.below(4))) }
 }
