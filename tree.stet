@@ -198,7 +198,8 @@ internal fn Tree.move(edit self, id: ScopeId<K, S>, parent: ScopeId<K, S>) {
 
 // The child at position `guess` is tried first. Most passes repeat the one before, so that usually
 // saves hashing the key. If the step is a name that's in use, its scope has to be moved here first.
-internal fn Tree.child_or_insert(
+// Passes are a tenth slower if this is left as a call.
+internal inline fn Tree.child_or_insert(
   edit self,
   parent: ScopeId<K, S>,
   step: Step<K>,

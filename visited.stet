@@ -51,6 +51,15 @@ type OpenScope<K: Key + Copy + Owned, S: Owned> {
 // pass have the same scope.
 type Hold<K: Key + Copy + Owned, S: Owned> { scope: ScopeId<K, S>? = none, depth: Size = 0 }
 
+// What the pass has visited and then closed. The tree has forgotten those scopes, but their keys,
+// numbers and names still count as used.
+type Closed<K: Key + Copy + Owned, S: Owned> {
+  // The steps to them, from each parent that's still in the tree.
+  steps: Map<ScopeId<K, S>, Set<Step<K>>> = Map(),
+  names: Set<K> = Set(),
+}
+  claim if @steps.is_empty() { @names.is_empty() }
+
 // Keeps states of type S in nested scopes, whose keys and names have type K.
 //
 // Each call says what it does to the depth in a short claim of its own, since a caller's guards are
@@ -74,10 +83,8 @@ pub type VisitedMap<K: Key + Copy + Owned, S: Owned> {
   // since finding it would be slow.
   missed: List<ScopeId<K, S>> = [],
 
-  // What this pass has visited and then closed, which still counts as used. The steps are listed by
-  // parent, and aren't in OpenScope since that would slow down every pass.
-  closed_steps: Map<ScopeId<K, S>, Set<Step<K>>> = Map(),
-  closed_names: Set<K> = Set(),
+  // This isn't a part of each OpenScope, since that would slow down passes that close nothing.
+  closed: Closed<K, S> = Closed {},
 }
   claim @open.is_empty() or @held.depth <= @open.size
   claim visits_are_sound(@tree, @pass)
@@ -129,8 +136,6 @@ pub fn VisitedMap.begin_pass(edit self) {
   @tree.set_visits(@tree.root, @tree.visits(@tree.root).renewed(@pass))
   @open.push(OpenScope { id: @tree.root })
   @held = Hold {}
-  @closed_steps.clear()
-  @closed_names.clear()
 }
 
 // Enters the scope that has this key inside the current one. If the pass has already used the key
@@ -371,6 +376,7 @@ pub fn VisitedMap.end_pass(edit self) -> List<Lapsed<K, S>> {
   proof missed_are_apart(before, missed)
   lapsed = expire(edit @tree, @pass, @missed)
   @missed.clear()
+  @closed = Closed {}
   prove every path: List<Step<K>> {
     before.is_lapsing(path) == is_doomed(before.tree, @pass, missed, path)
   }
@@ -389,6 +395,7 @@ pub fn VisitedMap.abandon_pass(edit self) {
 
   @open.clear()
   @missed.clear()
+  @closed = Closed {}
 }
 
 // Runs `body` as one pass, and returns what lapsed. If `body` fails, the pass is abandoned.
@@ -483,19 +490,12 @@ pub fn VisitedMap.close(edit self, path: [Step<K>]) -> List<Lapsed<K, S>> {
   var closed = List<Lapsed<K, S>>()
   id = @tree.find(path) else return closed
   if @is_in_pass() and @tree.visits(id).last_pass == @pass {
-    for inner in @tree.subtree(id) {
-      @closed_steps.swap_remove(inner)
-      if @tree.visits(inner).last_pass == @pass and @tree.step_of(inner) is some(:name(name)) {
-        @closed_names.add(name)
-      }
-    }
-
-    parent = @tree.parent_of(id) else panic("the root is open")
-    depth = path.size - 1
-    @closed_steps.get_or_insert(parent, Set()).add(path[depth])
+    @closed.note(@tree, @pass, id)
 
     // If the scope were still counted, that would hide a sibling that the pass misses.
-    if depth < @open.size and @open[depth].id == parent { @open[depth].children_entered -= 1 }
+    if edit @open.get(path.size - 1) is some(parent) and @tree.parent_of(id) == parent.id {
+      parent.children_entered -= 1
+    }
   }
 
   @tree.remove(id, edit closed)
@@ -526,14 +526,6 @@ fn VisitedMap.current(self) -> edit OpenScope<K, S> { @open[@open.size - 1] }
 // Whether the pass has entered the scope at this path, and hasn't left it yet.
 fn VisitedMap.is_open_at(self, path: [Step<K>]) -> Bool {
   path.size < @open.size and @tree.find(path) == @open[path.size].id
-}
-
-// Whether the pass has used this step, for a scope that it has since closed.
-fn VisitedMap.has_closed(self, step: Step<K>) -> Bool {
-  // Most passes close nothing, and they're slower if these lookups are part of `enter_step`.
-  hint.no_inline()
-  if step is :name(name) { return @closed_names.has(name) }
-  @closed_steps.get(@current().id) is some(steps) and steps.has(step)
 }
 
 // This is apart from `state` for the proofs' sake, since that can't have claims.
@@ -569,7 +561,7 @@ fn VisitedMap.enter_step(edit self, step: Step<K>) -> Bool {
   }
 
   proof count_is_small(@tree, @pass, @open[@open.size - 1])
-  if not @closed_steps.is_empty() and @has_closed(step) { return false }
+  if not @closed.steps.is_empty() and @closed.has(@current().id, step) { return false }
   if step is :name(name) and @tree.named(name) is some(id) {
     // The open scopes have all been visited, so this also stops a scope from moving into itself.
     if @tree.visits(id).last_pass == @pass { return false }
@@ -692,6 +684,28 @@ fn VisitedMap.release(edit self, pass: Int, hold: Hold<K, S>, outer: Hold<K, S>)
   if @pass != pass { panic("a body can't begin another pass") }
   if @held != hold { panic("a body can't replace the map") }
   @held = outer
+}
+
+// Whether the pass has used up this step from this parent, on a scope that it has since closed.
+fn Closed.has(self, parent: ScopeId<K, S>, step: Step<K>) -> Bool {
+  // Passes that close nothing are a tenth slower if these lookups are a part of `enter_step`.
+  hint.no_inline()
+  if step is :name(name) { return @names.has(name) }
+  @steps.get(parent) is some(steps) and steps.has(step)
+}
+
+// Notes a scope that the pass has visited and is about to close, and the names that it used there.
+fn Closed.note(edit self, scopes: Tree<K, S>, pass: Int, top: ScopeId<K, S>) {
+  for id in scopes.subtree(top) {
+    @steps.swap_remove(id)
+    if scopes.visits(id).last_pass == pass and scopes.step_of(id) is some(:name(name)) {
+      @names.add(name)
+    }
+  }
+
+  parent = scopes.parent_of(top) else panic("a pass can't close the root")
+  step = scopes.step_of(top) else panic("a pass can't close the root")
+  @steps.get_or_insert(parent, Set()).add(step)
 }
 
 // Notes the children that the pass has missed in a scope that it's leaving.
