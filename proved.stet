@@ -96,7 +96,8 @@ pub type Call =
 // The scope that the call enters or skips.
 spec fn is_visited_by(map: Counts, call: Call, path: [Step<Text>]) -> Bool {
   match call {
-    :enter(key) | :skip(key) => path == map.current_path() + [:key(key)]
+    :enter(key) | :skip(key) =>
+      path == map.current_path() + [:key(key)] and not map.was_closed(path)
     :enter_next | :skip_next => path == map.current_path() + [:nth(map.next_number())]
     :enter_named(name) | :skip_named(name) =>
       path == map.current_path() + [:name(name)] and not map.has_used(name)
@@ -275,6 +276,7 @@ pub fn is_numbered_in_order(edit map: Counts, outer: Route, calls: [Call]) -> Bo
   map.begin_pass()
   for call in calls {
     // A longer path couldn't have children, since theirs wouldn't fit in a list.
+    invariant map.has_closed_nothing()
     invariant if outer.size < 1 << 48 { map.has_numbered(outer, count) }
 
     here = map.path()

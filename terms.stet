@@ -25,7 +25,7 @@ pub spec fn VisitedMap.place_of(self, name: K) -> [Step<K>]? {
 
 // The latest pass has entered or skipped this name, anywhere.
 pub spec fn VisitedMap.has_used(self, name: K) -> Bool {
-  @place_of(name) is some(path) and @was_visited(path)
+  @closed.names.has(name) or (@place_of(name) is some(path) and @was_visited(path))
 }
 
 // No other pass has begun, and no other body has begun or ended.
@@ -50,14 +50,34 @@ internal spec fn VisitedMap.visits_at(self, path: [Step<K>]) -> Visits? {
   @tree.visits_of(try @tree.locate(path))
 }
 
-// The latest pass has entered or skipped this scope.
+// The latest pass has entered or skipped this scope, and it's still there.
 pub spec fn VisitedMap.was_visited(self, path: [Step<K>]) -> Bool {
   @visits_at(path)?.last_pass == @pass
 }
 
+// This pass has entered or skipped this scope and then closed it, and its parent is still there.
+pub spec fn VisitedMap.was_closed(self, path: [Step<K>]) -> Bool {
+  path.last() is some(step)
+    and @tree.locate(path[..path.size - 1]) is some(parent)
+    and @closed.has_step(parent, step)
+}
+
+// The latest pass has used this path's last step in its parent, whether or not it then closed it.
+pub spec fn VisitedMap.was_used(self, path: [Step<K>]) -> Bool {
+  @was_visited(path) or @was_closed(path)
+}
+
+// This pass hasn't closed any scope that it had visited.
+internal spec fn VisitedMap.has_closed_nothing(self) -> Bool { identical(@closed, Closed {}) }
+
+// This pass has entered this scope, and hasn't left it yet.
+pub spec fn VisitedMap.is_inside(self, path: [Step<K>]) -> Bool {
+  @is_in_pass() and path.is_prefix_of(@current_path())
+}
+
 // The scopes without keys that the latest pass has visited in this one are numbers 0 to count - 1.
 pub spec fn VisitedMap.has_numbered(self, outer: [Step<K>], count: Int) -> Bool {
-  every number: Size { @was_visited(outer + [:nth(number)]) == (number < count) }
+  every number: Size { @was_used(outer + [:nth(number)]) == (number < count) }
 }
 
 // The number that the current scope gives out next.
@@ -129,11 +149,13 @@ internal spec fn VisitedMap.has_only_fetched(
     }
 }
 
-// What any calls in one pass keep to. No scope is lost, and none loses its state or its visit. Only
-// scopes that are now visited have been added or changed, and only named ones have a new parent.
-// This follows scopes by their ids, so it holds however their paths have changed.
+// What any calls in one pass keep to, apart from `close`. No scope is lost, and none loses its
+// state or its visit. Only scopes that are now visited have been added or changed, and only named
+// ones have a new parent. This follows scopes by their ids, so it holds however their paths have
+// changed.
 internal spec fn VisitedMap.keeps_scopes(self, before: VisitedMap<K, S>) -> Bool {
   scopes_are_kept(@tree, before.tree, @pass)
+    and if @is_in_pass() { identical(@closed, before.closed) }
 }
 
 spec fn scopes_are_kept<K: Key + Copy + Owned, S: Owned>(
@@ -255,4 +277,21 @@ internal spec fn VisitedMap.has_ended_pass(
         @visits_at(path) is none
       }
     }
+}
+
+// The scope at `top` and those inside it are gone, though the root only loses its state. Every
+// other scope has the state, the grace, the misses and the visit that it had.
+internal spec fn VisitedMap.has_only_closed(
+  self,
+  before: VisitedMap<K, S>,
+  top: [Step<K>],
+) -> Bool {
+  every path: List<Step<K>> {
+    if top.is_prefix_of(path) {
+      @state_at(path) is none and (path.size == 0 or @visits_at(path) is none)
+    } else {
+      identical(@state_at(path), before.state_at(path))
+        and @visits_at(path) == before.visits_at(path)
+    }
+  }
 }

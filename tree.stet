@@ -34,7 +34,7 @@ pub type Scope<K: Key + Copy + Owned, S: Owned> {
   state: S? = none,
 }
 
-type Link<K: Key + Copy + Owned, S: Owned> { parent: Id<Scope<K, S>>, step: Step<K> }
+pub data Link<K: Key + Copy + Owned, S: Owned> { parent: Id<Scope<K, S>>, step: Step<K> }
 
 pub type ScopeId<K: Key + Copy + Owned, S: Owned> = Id<Scope<K, S>>
 
@@ -81,13 +81,10 @@ pub fn Tree.new() -> Tree<K, S> {
 }
 
 // An id is never given out again, so this stays false once the scope has been removed.
-pub fn Tree.has(self, id: ScopeId<K, S>) -> Bool { @scopes.has(id) }
+pub fn Tree.contains(self, id: ScopeId<K, S>) -> Bool { @scopes.has(id) }
 
-pub fn Tree.parent_of(self, id: ScopeId<K, S>) -> ScopeId<K, S>? {
-  (try (try @scopes.get(id)).link).parent
-}
-
-pub fn Tree.step_of(self, id: ScopeId<K, S>) -> Step<K>? { (try (try @scopes.get(id)).link).step }
+// Returns a scope's parent and its step from there. Only the root has none.
+pub fn Tree.link(self, id: ScopeId<K, S>) -> read Link<K, S>? { try @scopes.at(id).link }
 
 pub fn Tree.state(self, id: ScopeId<K, S>) -> edit S? { try @scopes.at(id).state }
 
@@ -288,10 +285,53 @@ pub fn Tree.path(self, id: ScopeId<K, S>) -> List<Step<K>> {
 pub fn Tree.subtree(self, top: ScopeId<K, S>) -> List<ScopeId<K, S>> {
   require @scopes.has(top)
 
+  claim never panics
+  claim terminates
+  claim every id: ScopeId<K, S> { result.has(id) == @is_inside(id, top) }
+
   var found: List<ScopeId<K, S>> = [top], done = 0
   while done < found.size {
-    for _, child in @children(found[done]) { found.push(child) }
+    invariant 0 <= done <= found.size and found.all_distinct(id => id)
+    invariant every id in found { @is_inside(id, top) }
+    invariant every id: ScopeId<K, S> {
+      found.has(id) == (id == top or @parent_of(id) is some(parent) and found[..done].has(parent))
+    }
+
+    decreases @scopes.size() - done
+
+    proof pigeonhole(found, id => id, @scopes.ids())
+    spec earlier = found
+    parent = found[done]
+    prove not found[..done].has(parent)
+    prove every id in found { @parent_of(id) != parent }
+    prove @has(parent)
+    children = @children(parent)
+    for step, child in children {
+      invariant earlier.is_prefix_of(found) and found.all_distinct(id => id)
+      invariant every id: ScopeId<K, S> {
+        found.has(id)
+          == (earlier.has(id)
+            or (@parent_of(id) == parent and @step_of(id) is some(last) and not _rest.has(last)))
+      }
+
+      prove @child_of(parent, step) == child
+      prove @parent_of(child) == parent and @step_of(child) == step
+      prove not found.has(child)
+      prove every id: ScopeId<K, S> {
+        if @parent_of(id) == parent and @step_of(id) == step { id == child }
+      }
+
+      found.push(child)
+    }
+
+    prove found[..done + 1] == earlier[..done] + [parent]
     done += 1
+  }
+
+  prove every id: ScopeId<K, S> {
+    if @is_inside(id, top) { found.has(id) }
+  } by {
+    contents_are_listed(self, top, found, id)
   }
 
   found
@@ -429,6 +469,16 @@ fn Tree.remove_leaf(edit self, leaf: ScopeId<K, S>) -> ScopeId<K, S> {
 
 // The claims are written in terms of these definitions, which are never compiled.
 
+pub spec fn Tree.has(self, id: ScopeId<K, S>) -> Bool { @scopes.has(id) }
+
+pub spec fn Tree.parent_of(self, id: ScopeId<K, S>) -> ScopeId<K, S>? {
+  (try (try @scopes.get(id)).link).parent
+}
+
+pub spec fn Tree.step_of(self, id: ScopeId<K, S>) -> Step<K>? {
+  (try (try @scopes.get(id)).link).step
+}
+
 pub spec fn Tree.state_of(self, id: ScopeId<K, S>) -> S? { (try @scopes.get(id)).state }
 
 pub spec fn Tree.child_of(self, id: ScopeId<K, S>, step: Step<K>) -> ScopeId<K, S>? {
@@ -439,6 +489,11 @@ pub spec fn Tree.visits_of(self, id: ScopeId<K, S>) -> Visits? { (try @scopes.ge
 
 pub spec fn Tree.path_of(self, id: ScopeId<K, S>) -> [Step<K>] {
   if @scopes.has(id) { @paths.of(id) } else { [] }
+}
+
+// The scope is `outer`, or is somewhere inside it.
+pub spec fn Tree.is_inside(self, id: ScopeId<K, S>, outer: ScopeId<K, S>) -> Bool {
+  @has(id) and @path_of(outer).is_prefix_of(@path_of(id))
 }
 
 // The one scope that has this path, if there is one.

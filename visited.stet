@@ -3,7 +3,7 @@
 
 pub module
 
-part terms, proofs/visited, proofs/moves
+part terms, proofs/visited, proofs/moves, proofs/close
 
 import hint
 import ./tree { ScopeId, Tree, Visits }
@@ -91,7 +91,9 @@ pub type VisitedMap<K: Key + Copy + Owned, S: Owned> {
   claim misses_are_sound(@tree, @pass)
   claim open_scopes_are_sound(@tree, @pass, @open)
   claim every scope in @open { count_is_sound(@tree, @pass, scope) }
-  claim every scope in @open { numbers_are_sound(@tree, @pass, scope) }
+  claim every scope in @open { numbers_are_sound(@tree, @pass, @closed, scope) }
+  claim closed_are_sound(@tree, @pass, @closed)
+  claim if @open.is_empty() { identical(@closed, Closed {}) }
   claim missed_scopes_are_sound(@tree, @pass, @open, @missed)
 
 pub fn VisitedMap.new() -> VisitedMap<K, S> {
@@ -130,7 +132,7 @@ pub fn VisitedMap.begin_pass(edit self) {
   claim @open.size == 1 and @held.depth == 0
   claim @has_same_states(old self) and @current_path().size == 0
   claim every path: List<Step<K>> { @was_visited(path) == (path.size == 0) }
-  claim @has_only_visited(old self, [])
+  claim @has_only_visited(old self, []) and @has_closed_nothing()
 
   @pass = @pass.checked_add(1) else out_of_pass_numbers()
   @tree.set_visits(@tree.root, @tree.visits(@tree.root).renewed(@pass))
@@ -149,7 +151,7 @@ pub fn VisitedMap.enter(edit self, take key: K) fails DuplicateKey<K> {
   claim terminates
   claim @keeps_scopes(old self)
   claim @open.size == old @open.size + Int(succeeds)
-  claim fails == (old self).was_visited(inner)
+  claim fails == (old self).was_used(inner)
   claim if fails DuplicateKey { path } { path == inner }
   claim @has_same_states(old self) and @pass == old @pass
   claim if succeeds {
@@ -261,7 +263,7 @@ pub fn VisitedMap.skip(edit self, take key: K) fails DuplicateKey<K> {
   claim terminates
   claim @keeps_scopes(old self)
   claim @open.size == old @open.size
-  claim fails == (old self).was_visited(inner)
+  claim fails == (old self).was_used(inner)
   claim if fails DuplicateKey { path } { path == inner }
   claim if succeeds { @has_only_skipped(old self, inner) } else { identical(self, old self) }
 
@@ -369,7 +371,7 @@ pub fn VisitedMap.end_pass(edit self) -> List<Lapsed<K, S>> {
   note_missed(@tree, @pass, scope, edit @missed)
   spec missed = @missed
   prove every id: ScopeId<K, S> {
-    (missed.has(id) and not is_visited(before.tree, @pass, id))
+    (missed.has(id) and before.tree.has(id) and not is_visited(before.tree, @pass, id))
       == (before.tree.has(id) and before.is_missed(before.tree.path_of(id)))
   }
 
@@ -433,7 +435,7 @@ pub fn VisitedMap.scope<K: Key + Copy + Owned, S: Owned, R: Owned, E>(
   }
 
   claim @is_back_from_body(old self, has_failed: fails)
-  claim if (old self).was_visited(inner) {
+  claim if (old self).was_used(inner) {
     fails DuplicateKey { path } and path == inner and identical(self, old self)
   }
 
@@ -487,18 +489,48 @@ pub fn VisitedMap.next_scope<K: Key + Copy + Owned, S: Owned, R: Owned, E>(
 pub fn VisitedMap.close(edit self, path: [Step<K>]) -> List<Lapsed<K, S>> {
   require not @is_open_at(path), "a scope can't be closed until the pass has left it"
 
+  spec before = old self
+
+  claim never panics
+  claim terminates
+  claim @open.size == old @open.size
+  claim @is_in_same_pass(before) and @current_path() == before.current_path()
+  claim @has_only_closed(before, path) and @tree.accounts_for(before.tree, result)
+  claim if before.visits_at(path) is none { identical(self, before) and result.is_empty() }
+  claim every name: K {
+    if @is_in_pass() { @has_used(name) == before.has_used(name) }
+  }
+
+  claim every other: List<Step<K>> {
+    @was_closed(other)
+      == if @is_in_pass() and before.was_visited(path) and path.is_prefix_of(other) {
+        other == path
+      } else {
+        before.was_closed(other)
+      }
+  }
+
   var closed = List<Lapsed<K, S>>()
+  proof nothing_to_close(self, path)
   id = @tree.find(path) else return closed
   if @is_in_pass() and @tree.visits(id).last_pass == @pass {
     @closed.note(@tree, @pass, id)
 
     // If the scope were still counted, that would hide a sibling that the pass misses.
-    if edit @open.get(path.size - 1) is some(parent) and @tree.parent_of(id) == parent.id {
+    if edit @open.get(path.size - 1) is some(parent) and @tree.link(id)?.parent == parent.id {
+      spec at = parent.entered.find(path[path.size - 1]) else 0
+      prove parent.entered.has(path[path.size - 1])
+      proof distinct_without(parent.entered, at, step => step)
       parent.children_entered -= 1
+      parent.entered = proof_only(parent.entered.without(at))
     }
   }
 
   @tree.remove(id, edit closed)
+  prove is_cut(@tree, before.tree, id)
+  proof cut_spares_the_rest(@tree, before.tree, @pass, id)
+  proof if not is_visited(before.tree, @pass, id) { visited_are_outside(before.tree, @pass, id) }
+  proof close_is_sound(before, @tree, @open, @closed, id)
   closed
 }
 
@@ -525,6 +557,11 @@ fn VisitedMap.current(self) -> edit OpenScope<K, S> { @open[@open.size - 1] }
 
 // Whether the pass has entered the scope at this path, and hasn't left it yet.
 fn VisitedMap.is_open_at(self, path: [Step<K>]) -> Bool {
+  claim never panics
+  claim terminates
+  claim result == @is_inside(path)
+
+  proof open_scopes_are_on_the_path(self, path.size)
   path.size < @open.size and @tree.find(path) == @open[path.size].id
 }
 
@@ -549,7 +586,7 @@ fn VisitedMap.enter_step(edit self, step: Step<K>) -> Bool {
   claim @keeps_scopes(old self)
   claim @open.size == old @open.size + Int(result)
   claim result
-    != if step is :name(name) { (old self).has_used(name) } else { (old self).was_visited(inner) }
+    != if step is :name(name) { (old self).has_used(name) } else { (old self).was_used(inner) }
   claim @pass == old @pass
   claim if result { @current_path() == inner } else { identical(self, old self) }
   claim if result and step is :name(name) {
@@ -560,14 +597,16 @@ fn VisitedMap.enter_step(edit self, step: Step<K>) -> Bool {
     @has_same_states(old self) and @has_only_visited(old self, inner)
   }
 
-  proof count_is_small(@tree, @pass, @open[@open.size - 1])
+  proof count_is_small(@tree, @pass, @closed, @open[@open.size - 1])
+  prove (old self).was_closed(inner) == @closed.has_step(@current().id, step)
   if not @closed.steps.is_empty() and @closed.has(@current().id, step) { return false }
+  prove not @closed.has_step(@current().id, step)
   if step is :name(name) and @tree.named(name) is some(id) {
     // The open scopes have all been visited, so this also stops a scope from moving into itself.
     if @tree.visits(id).last_pass == @pass { return false }
     proof visited_are_outside(@tree, @pass, id)
     @tree.move(id, @current().id)
-    proof open_scopes_survive_a_move(old @tree, @tree, @pass, @open, id)
+    proof open_scopes_survive_a_move(old @tree, @tree, @pass, @closed, @open, id)
   }
 
   spec moved = @tree
@@ -582,17 +621,20 @@ fn VisitedMap.enter_step(edit self, step: Step<K>) -> Bool {
   if visits.last_pass == @pass { return false }
   proof children_are_unvisited(moved, @pass, child)
   @tree.set_visits(child, visits.renewed(@pass))
-  proof counts_survive_a_visit(moved, @tree, @pass, @open, step, child)
   proof only_one_child_is_visited(moved, @tree, @pass, @open[@open.size - 1].id, step, child)
   if step is :nth(_) { @current().next_nth += 1 }
   @current().children_entered += 1
   @current().entered = proof_only(@current().entered + [step])
   prove count_is_sound(@tree, @pass, @open[@open.size - 1])
   prove every depth in 0..@open.size - 1 {
-    @open[depth].id != @open[@open.size - 1].id and numbers_are_sound(@tree, @pass, @open[depth])
+    @open[depth].id != @open[@open.size - 1].id
+      and numbers_are_sound(@tree, @pass, @closed, @open[depth])
   }
 
-  prove numbers_are_sound(@tree, @pass, @open[@open.size - 1])
+  prove numbers_are_sound(@tree, @pass, @closed, @open[@open.size - 1])
+  prove every depth in 0..@open.size - 1 { count_is_sound(@tree, @pass, @open[depth]) }
+  prove closed_are_sound(@tree, @pass, @closed)
+  prove every other: Step<K> { not @closed.has_step(child, other) }
   prove every other: Step<K> { not has_visited_child(@tree, @pass, child, other) }
   prove @tree.has_same_states(moved)
   prove every path: List<Step<K>> {
@@ -696,16 +738,37 @@ fn Closed.has(self, parent: ScopeId<K, S>, step: Step<K>) -> Bool {
 
 // Notes a scope that the pass has visited and is about to close, and the names that it used there.
 fn Closed.note(edit self, scopes: Tree<K, S>, pass: Int, top: ScopeId<K, S>) {
-  for id in scopes.subtree(top) {
+  proved require scopes.has(top) and top != scopes.root
+
+  claim never panics
+  claim terminates
+  claim @has_noted(old self, scopes, pass, top)
+
+  inside = scopes.subtree(top)
+  for done, id in inside {
+    invariant every other: ScopeId<K, S> {
+      every step: Step<K> {
+        @has_step(other, step)
+          == ((old self).has_step(other, step) and not inside[..done].has(other))
+      }
+    }
+
+    invariant every name: K {
+      @names.has(name)
+        == ((old self).names.has(name)
+          or (scopes.named(name) is some(named)
+            and is_visited(scopes, pass, named)
+            and inside[..done].has(named)))
+    }
+
     @steps.swap_remove(id)
-    if scopes.visits(id).last_pass == pass and scopes.step_of(id) is some(:name(name)) {
+    if scopes.visits(id).last_pass == pass and scopes.link(id)?.step is some(:name(name)) {
       @names.add(name)
     }
   }
 
-  parent = scopes.parent_of(top) else panic("a pass can't close the root")
-  step = scopes.step_of(top) else panic("a pass can't close the root")
-  @steps.get_or_insert(parent, Set()).add(step)
+  link = scopes.link(top) else panic("a pass can't close the root")
+  @steps.get_or_insert(link.parent, Set()).add(link.step)
 }
 
 // Notes the children that the pass has missed in a scope that it's leaving.
@@ -769,9 +832,12 @@ fn expire<K: Key + Copy + Owned, S: Owned>(
     invariant scopes.accounts_for(old scopes, lapsed)
     invariant has_expired(scopes, old scopes, pass, missed[..done])
 
-    if not scopes.has(id) { continue }
     spec previous = scopes
-    prove not is_doomed(old scopes, pass, missed[..done], (old scopes).path_of(id))
+    prove if (old scopes).has(id) {
+      not is_doomed(old scopes, pass, missed[..done], (old scopes).path_of(id))
+    }
+
+    if not scopes.contains(id) { continue }
     visits = scopes.visits(id)
     prove (old scopes).visits_of(id) == visits and scopes.path_of(id) == (old scopes).path_of(id)
     if visits.last_pass == pass { continue }

@@ -79,7 +79,7 @@ pub fn run_in_scope(edit map: Counts, key: Text, body: Body) -> Run {
 
   claim never panics
   claim terminates
-  claim if (old map).was_visited(inner) {
+  claim if (old map).was_used(inner) {
     identical(map, old map) and identical(result, Run { first: map, last: map, has_failed: true })
   } else {
     has_run_in_scope(map, old map, inner, body.ending, result)

@@ -110,7 +110,10 @@ proof fn same_shape<K: Key + Copy + Owned, S: Owned>(after: Tree<K, S>, before: 
   claim every path: List<Step<K>> { after.locate(path) == before.locate(path) }
 }
 
-proof fn nothing_below<K: Key + Copy + Owned, S: Owned>(tree: Tree<K, S>, outer: [Step<K>]) {
+internal proof fn nothing_below<K: Key + Copy + Owned, S: Owned>(
+  tree: Tree<K, S>,
+  outer: [Step<K>],
+) {
   require tree.locate(outer) is none
 
   claim every path: List<Step<K>> {
@@ -194,4 +197,24 @@ proof fn paths_lead_to_moved_scopes<K: Key + Copy + Owned, S: Owned>(
       before.path_of(id) == path and not from.is_prefix_of(path)
     }
   }
+}
+
+// A list that has a scope, and the children of each scope that it has, has all that's inside it.
+proof fn contents_are_listed<K: Key + Copy + Owned, S: Owned>(
+  tree: Tree<K, S>,
+  top: ScopeId<K, S>,
+  listed: [ScopeId<K, S>],
+  inner: ScopeId<K, S>,
+) {
+  require tree.has(top) and listed.has(top) and every id: ScopeId<K, S> {
+    if tree.parent_of(id) is some(parent) and listed.has(parent) { listed.has(id) }
+  }
+
+  decreases tree.path_of(inner).size
+
+  claim if tree.is_inside(inner, top) { listed.has(inner) }
+
+  prove tree.locate(tree.path_of(top)) == top
+
+  if tree.parent_of(inner) is some(parent) { contents_are_listed(tree, top, listed, parent) }
 }

@@ -45,28 +45,53 @@ spec fn misses_are_sound<K: Key + Copy + Owned, S: Owned>(scopes: Tree<K, S>, pa
   }
 }
 
-// The scope has counted only children that have been visited, and none of them twice.
+spec fn Closed.has_step(self, parent: ScopeId<K, S>, step: Step<K>) -> Bool {
+  @steps.get(parent) is some(steps) and steps.has(step)
+}
+
+// A scope that the pass has visited and closed had a parent that it visited, and hasn't been
+// visited again.
+spec fn closed_are_sound<K: Key + Copy + Owned, S: Owned>(
+  scopes: Tree<K, S>,
+  pass: Int,
+  closed: Closed<K, S>,
+) -> Bool {
+  every id: ScopeId<K, S> {
+    every step: Step<K> {
+      if closed.has_step(id, step) {
+        is_visited(scopes, pass, id)
+          and not has_visited_child(scopes, pass, id, step)
+          and if step is :name(name) { closed.names.has(name) }
+      }
+    }
+  }
+}
+
+// The scope has counted just the children that have been visited, and none of them twice.
 spec fn count_is_sound<K: Key + Copy + Owned, S: Owned>(
   scopes: Tree<K, S>,
   pass: Int,
   scope: OpenScope<K, S>,
 ) -> Bool {
   scope.entered.size == scope.children_entered
-    and scope.next_nth <= scope.children_entered
     and scope.entered.all_distinct(step => step)
-    and every step in scope.entered {
-      scopes.child_of(scope.id, step) is some(child) and is_visited(scopes, pass, child)
+    and every step: Step<K> {
+      scope.entered.has(step) == has_visited_child(scopes, pass, scope.id, step)
     }
 }
 
-// The scope's children without keys have been visited up to its next number, and no further.
+// The scope's children without keys have been visited up to its next number, and no further. Some
+// may have been closed since.
 spec fn numbers_are_sound<K: Key + Copy + Owned, S: Owned>(
   scopes: Tree<K, S>,
   pass: Int,
+  closed: Closed<K, S>,
   scope: OpenScope<K, S>,
 ) -> Bool {
   every number: Size {
-    has_visited_child(scopes, pass, scope.id, :nth(number)) == (number < scope.next_nth)
+    (has_visited_child(scopes, pass, scope.id, :nth(number))
+        or closed.has_step(scope.id, :nth(number)))
+      == (number < scope.next_nth)
   }
 }
 
@@ -98,7 +123,7 @@ spec fn is_noted<K: Key + Copy + Owned, S: Owned>(
 }
 
 // During a pass, the list has each scope that was missed in a parent that has been left, just once.
-// Any others in it have since moved, which is a visit.
+// Any others in it have since been closed, or have moved, which is a visit.
 spec fn missed_scopes_are_sound<K: Key + Copy + Owned, S: Owned>(
   scopes: Tree<K, S>,
   pass: Int,
@@ -107,7 +132,7 @@ spec fn missed_scopes_are_sound<K: Key + Copy + Owned, S: Owned>(
 ) -> Bool {
   missed.all_distinct(id => id)
     and (every id in missed {
-      is_noted(scopes, pass, open, id) or is_visited(scopes, pass, id)
+      is_noted(scopes, pass, open, id) or is_visited(scopes, pass, id) or not scopes.has(id)
     })
     and if open.size == 0 {
       missed.size == 0
@@ -118,16 +143,18 @@ spec fn missed_scopes_are_sound<K: Key + Copy + Owned, S: Owned>(
     }
 }
 
-// These scopes exist and none is inside another that's unvisited, so removing one of those leaves
-// the rest.
+// None of these scopes is inside another that's unvisited, so removing one of those leaves the
+// rest.
 spec fn are_apart<K: Key + Copy + Owned, S: Owned>(
   scopes: Tree<K, S>,
   pass: Int,
   ids: [ScopeId<K, S>],
 ) -> Bool {
   every id in ids {
-    scopes.has(id) and every other in ids {
+    every other in ids {
       other == id
+        or not scopes.has(id)
+        or not scopes.has(other)
         or is_visited(scopes, pass, other)
         or not scopes.path_of(other).is_prefix_of(scopes.path_of(id))
     }
@@ -199,7 +226,9 @@ proof fn missed_are_apart<K: Key + Copy + Owned, S: Owned>(
   missed: [ScopeId<K, S>],
 ) {
   require every id in missed {
-    map.tree.has(id) and (map.is_missed(map.tree.path_of(id)) or is_visited(map.tree, map.pass, id))
+    not map.tree.has(id)
+      or map.is_missed(map.tree.path_of(id))
+      or is_visited(map.tree, map.pass, id)
   }
 
   claim are_apart(map.tree, map.pass, missed)
@@ -207,6 +236,8 @@ proof fn missed_are_apart<K: Key + Copy + Owned, S: Owned>(
   prove every id in missed {
     every other in missed {
       other == id
+        or not map.tree.has(id)
+        or not map.tree.has(other)
         or is_visited(map.tree, map.pass, other)
         or not map.tree.path_of(other).is_prefix_of(map.tree.path_of(id))
     }
@@ -267,38 +298,25 @@ internal proof fn spares_visited_and_skipped<K: Key + Copy + Owned, S: Owned>(
 proof fn count_is_small<K: Key + Copy + Owned, S: Owned>(
   scopes: Tree<K, S>,
   pass: Int,
+  closed: Closed<K, S>,
   scope: OpenScope<K, S>,
 ) {
   require scopes.has(scope.id) and count_is_sound(scopes, pass, scope)
+  require numbers_are_sound(scopes, pass, closed, scope)
 
   claim scope.children_entered <= scopes.children(scope.id).size
+  claim scope.next_nth <= 1 << 49
 
   pigeonhole(scope.entered, step => step, scopes.children(scope.id).keys())
-}
-
-proof fn counts_survive_a_visit<K: Key + Copy + Owned, S: Owned>(
-  before: Tree<K, S>,
-  after: Tree<K, S>,
-  pass: Int,
-  open: [OpenScope<K, S>],
-  step: Step<K>,
-  child: ScopeId<K, S>,
-) {
-  require open.size > 0 and every scope in open { count_is_sound(before, pass, scope) }
-  require after.child_of(open[open.size - 1].id, step) == child
-    and not is_visited(before, pass, child)
-  require every id: ScopeId<K, S> {
-    if is_visited(before, pass, id) { is_visited(after, pass, id) }
+  spec used = scope.entered + (closed.steps.get(scope.id)?.keys() else [])
+  spec numbers = used.map(step => if step is :nth(number) { Int(number) } else { -1 })
+  prove every number: Size {
+    if number < scope.next_nth { numbers.has(number) }
+  } by {
+    prove if number < scope.next_nth { used.has(:nth(number)) }
   }
 
-  require every id: ScopeId<K, S> {
-    every other: Step<K> {
-      if before.child_of(id, other) is some(found) { after.child_of(id, other) == found }
-    }
-  }
-
-  claim every scope in open { count_is_sound(after, pass, scope) }
-  claim not open[open.size - 1].entered.has(step)
+  pigeonhole(range_list(0, scope.next_nth), number => number, numbers)
 }
 
 proof fn only_one_child_is_visited<K: Key + Copy + Owned, S: Owned>(
@@ -377,6 +395,7 @@ proof fn open_scopes_survive_a_move<K: Key + Copy + Owned, S: Owned>(
   before: Tree<K, S>,
   after: Tree<K, S>,
   pass: Int,
+  closed: Closed<K, S>,
   open: [OpenScope<K, S>],
   moved: ScopeId<K, S>,
 ) {
@@ -384,11 +403,13 @@ proof fn open_scopes_survive_a_move<K: Key + Copy + Owned, S: Owned>(
   require visits_are_sound(before, pass) and not is_visited(before, pass, moved)
   require open_scopes_are_sound(before, pass, open)
   require every scope in open { count_is_sound(before, pass, scope) }
-  require every scope in open { numbers_are_sound(before, pass, scope) }
+  require every scope in open { numbers_are_sound(before, pass, closed, scope) }
+  require closed_are_sound(before, pass, closed)
 
   claim visits_are_sound(after, pass) and open_scopes_are_sound(after, pass, open)
   claim every scope in open { count_is_sound(after, pass, scope) }
-  claim every scope in open { numbers_are_sound(after, pass, scope) }
+  claim every scope in open { numbers_are_sound(after, pass, closed, scope) }
+  claim closed_are_sound(after, pass, closed)
   claim every id: ScopeId<K, S> {
     if is_visited(before, pass, id) { after.path_of(id) == before.path_of(id) }
   }
