@@ -1,7 +1,7 @@
 // Laws about several calls, and about `get` and `state`, which can't have claims of their own since
 // they return places. This file is only here for its proofs, and callers can't import it.
 
-part laws/bodies, laws/grace, laws/names
+part laws/bodies, laws/closes, laws/grace, laws/names
 
 import ./visited { Lapsed, Step, VisitedMap }
 
