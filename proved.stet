@@ -254,42 +254,48 @@ pub fn visit_among_others(edit map: Counts, earlier: [Call], key: Text, later: [
   path
 }
 
-// A key that has been used in a scope is refused there for the rest of the pass.
-pub fn is_refused_again(edit map: Counts, key: Text, between: [Call]) -> Bool {
+// A key that has been used in a scope is refused there for the rest of the pass, whatever it
+// closes.
+pub fn is_refused_again(edit map: Counts, key: Text, between: [Action]) -> Bool {
   claim result
 
   outer = map.path()
   map.enter(key) catch _ {}
-  make_calls(edit map, between)
+  prove map.was_used(outer + [:key(key)])
+  take_actions(edit map, between)
   if map.path() != outer { return true }  // The law is only about calls that lead back there.
+  proof visited.visited_is_not_in_closed(map, outer)
   map.enter(key) catch _ { return true }
   false
 }
 
 // A scope without a key is numbered by how many such siblings the pass has entered or skipped
-// before it. Keyed and named siblings, other scopes' children and earlier passes make no
+// before it. Keyed and named siblings, other scopes' children, closes and earlier passes make no
 // difference.
-pub fn is_numbered_in_order(edit map: Counts, outer: Route, calls: [Call]) -> Bool {
+pub fn is_numbered_in_order(edit map: Counts, outer: Route, actions: [Action]) -> Bool {
   claim result
 
   var count: Size = 0
   map.begin_pass()
-  for call in calls {
+  for action in actions {
     // A longer path couldn't have children, since theirs wouldn't fit in a list.
-    invariant map.has_closed_nothing()
-    invariant if outer.size < 1 << 48 { map.has_numbered(outer, count) }
-
-    here = map.path()
-    prove if here == outer { map.next_number() == count } by {
-      prove not map.was_visited(here + [:nth(map.next_number())])
-      prove not map.was_visited(outer + [:nth(count)])
+    invariant if outer.size < 1 << 48 and not map.is_in_closed(outer) {
+      map.has_numbered(outer, count)
     }
 
-    if call is :enter_next | :skip_next and here == outer { count += 1 }
-    make_call(edit map, call)
+    here = map.path()
+    proof visited.visited_is_not_in_closed(map, here)
+    prove if here == outer { map.next_number() == count } by {
+      prove not map.was_used(here + [:nth(map.next_number())])
+      prove not map.was_used(outer + [:nth(count)])
+    }
+
+    if action is :call(:enter_next | :skip_next) and here == outer { count += 1 }
+    take_action(edit map, action)
   }
 
   if map.path() != outer { return true }  // The law is only about calls that lead there.
+  proof visited.visited_is_not_in_closed(map, outer)
   map.enter_next()
   map.path() == outer + [:nth(count)]
 }

@@ -67,6 +67,11 @@ pub spec fn VisitedMap.was_used(self, path: [Step<K>]) -> Bool {
   @was_visited(path) or @was_closed(path)
 }
 
+// This pass has visited and then closed this scope, or one around it.
+internal spec fn VisitedMap.is_in_closed(self, path: [Step<K>]) -> Bool {
+  any outer: List<Step<K>> { outer.is_prefix_of(path) and @was_closed(outer) }
+}
+
 // This pass hasn't closed any scope that it had visited.
 internal spec fn VisitedMap.has_closed_nothing(self) -> Bool { identical(@closed, Closed {}) }
 

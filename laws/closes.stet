@@ -74,9 +74,17 @@ pub fn end_with_and_without_close(start: Counts, top: Route) -> (Counts, Counts)
 }
 
 fn leave_and_end_pass(edit map: Counts) -> List<Lapsed<Text, Int>> {
+  require map.is_in_pass()
+
   claim not map.is_in_pass() and map.has_ended_pass(old map, result)
 
-  while map.path().size > 0 { map.leave() }
+  while map.path().size > 0 {
+    invariant map.is_in_same_body(old map)
+    decreases map.current_path().size
+
+    map.leave()
+  }
+
   map.end_pass()
 }
 
@@ -94,4 +102,74 @@ pub fn close_and_enter(edit map: Counts, key: Text) -> Route {
   _ = map.close(path)
   map.enter(key)
   path
+}
+
+// Any call that can be made in a pass.
+pub type Action = call(Call) | close(Route)
+
+// What the pass has used stays used. A close or a `leave` that's out of order is passed over.
+fn take_action(edit map: Counts, action: Action) {
+  require map.is_in_pass()
+
+  claim map.is_in_same_body(old map) and remembers_uses(map, old map)
+  claim every path: Route {
+    if path.size > 0 and not map.is_in_closed(path[..path.size - 1]) {
+      map.was_used(path)
+        == ((old map).was_used(path)
+          or (action is :call(call) and is_visited_by(old map, call, path)))
+    }
+  }
+
+  match action {
+    :call(call) => {
+      if call is :leave and map.path().is_empty() { return }
+      make_call(edit map, call)
+      proof visited.closed_stay_closed(map, old map)
+    }
+    :close(top) => {
+      if map.path().first_items(top.size) == top[..] { return }
+      _ = map.close(top)
+      proof visited.close_remembers_uses(map, old map, top)
+    }
+  }
+}
+
+fn take_actions(edit map: Counts, actions: [Action]) {
+  require map.is_in_pass()
+
+  claim map.is_in_same_body(old map) and remembers_uses(map, old map)
+
+  for action in actions {
+    invariant map.is_in_same_body(old map) and remembers_uses(map, old map)
+
+    take_action(edit map, action)
+  }
+}
+
+spec fn remembers_uses(map: Counts, before: Counts) -> Bool {
+  (every name: Text {
+    if before.has_used(name) { map.has_used(name) }
+  })
+    and (every path: Route {
+      if before.is_in_closed(path) { map.is_in_closed(path) }
+    })
+    and every path: Route {
+      if path.size > 0 and before.was_used(path) {
+        map.was_used(path) or map.is_in_closed(path[..path.size - 1])
+      }
+    }
+}
+
+// Closes that are in order return, and so do the calls among them.
+pub fn close_in_order(edit map: Counts, before: Route, actions: [Action], is_abandoned: Bool) {
+  require not map.is_in_pass()
+
+  claim never panics except [visited.out_of_pass_numbers]
+  claim terminates
+  claim not map.is_in_pass()
+
+  _ = map.close(before)
+  map.begin_pass()
+  take_actions(edit map, actions)
+  if is_abandoned { map.abandon_pass() } else { _ = leave_and_end_pass(edit map) }
 }

@@ -8,13 +8,14 @@ pub proof fn a_name_has_one_scope(map: Counts, name: Text, path: Route) {
     == (map.visits_at(path) is not none and path.last() == :name(name))
 }
 
-// A name that has been used is refused anywhere for the rest of the pass, and nothing changes.
-pub fn name_is_refused_again(edit map: Counts, name: Text, between: [Call]) -> ProofOnly<Bool> {
+// A name that has been used is refused anywhere for the rest of the pass, whatever it closes, and
+// nothing changes.
+pub fn name_is_refused_again(edit map: Counts, name: Text, between: [Action]) -> ProofOnly<Bool> {
   claim result
 
   map.enter_named(name) catch _ {}
   prove map.has_used(name)
-  make_calls(edit map, between)
+  take_actions(edit map, between)
   spec before = map
   map.enter_named(name) catch _ { return proof_only(identical(map, before)) }
   proof_only(false)

@@ -162,3 +162,82 @@ proof fn close_is_sound<K: Key + Copy + Owned, S: Owned>(
     is_noted(scopes, pass, open, id) == (is_noted(map.tree, pass, map.open, id) and scopes.has(id))
   }
 }
+
+// The pass can't get back into a scope that it has visited and closed.
+internal proof fn visited_is_not_in_closed<K: Key + Copy + Owned, S: Owned>(
+  map: VisitedMap<K, S>,
+  path: [Step<K>],
+) {
+  require map.was_visited(path)
+
+  claim not map.is_in_closed(path)
+
+  prove every outer: List<Step<K>> {
+    if outer.is_prefix_of(path) { not map.was_closed(outer) }
+  } by {
+    prefix_was_visited(map, path, outer.size)
+    prove map.was_visited(outer)
+  }
+}
+
+// Calls other than `close` don't change what the pass has closed.
+internal proof fn closed_stay_closed<K: Key + Copy + Owned, S: Owned>(
+  map: VisitedMap<K, S>,
+  before: VisitedMap<K, S>,
+) {
+  require map.is_in_same_body(before) and map.keeps_scopes(before)
+
+  claim every path: List<Step<K>> { map.was_closed(path) == before.was_closed(path) } by {
+    if path.last() is some(step) {
+      if map.tree.locate(path[..path.size - 1]) is some(id) and map.closed.has_step(id, step) {
+        prove is_visited(before.tree, map.pass, id)
+        prove before.tree.locate(path[..path.size - 1]) == id
+      }
+
+      if before.tree.locate(path[..path.size - 1]) is some(id) and map.closed.has_step(id, step) {
+        prove is_visited(before.tree, map.pass, id)
+        prove map.tree.locate(path[..path.size - 1]) == id
+      }
+    }
+  }
+
+  claim every path: List<Step<K>> { map.is_in_closed(path) == before.is_in_closed(path) }
+  claim every name: K {
+    if before.has_used(name) { map.has_used(name) }
+  }
+}
+
+// A close only forgets what was used inside a scope that the pass can't get back into.
+internal proof fn close_remembers_uses<K: Key + Copy + Owned, S: Owned>(
+  map: VisitedMap<K, S>,
+  before: VisitedMap<K, S>,
+  top: List<Step<K>>,
+) {
+  require top.size > 0 and map.pass == before.pass and map.has_only_closed(before, top)
+  require every path: List<Step<K>> {
+    map.was_closed(path)
+      == if before.was_visited(top) and top.is_prefix_of(path) {
+        path == top
+      } else {
+        before.was_closed(path)
+      }
+  }
+
+  claim every path: List<Step<K>> {
+    if before.is_in_closed(path) { map.is_in_closed(path) }
+  } by {
+    prove if before.was_visited(top) { map.was_closed(top) }
+  }
+
+  claim every path: List<Step<K>> {
+    if path.size > 0 and not map.is_in_closed(path[..path.size - 1]) {
+      map.was_used(path) == before.was_used(path)
+    }
+  } by {
+    prove if before.was_visited(top) { map.was_closed(top) }
+    if top.is_prefix_of(path) {
+      prefix_was_visited(before, path, top.size)
+      prove path == top or top.is_prefix_of(path[..path.size - 1])
+    }
+  }
+}
