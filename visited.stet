@@ -486,13 +486,14 @@ pub fn VisitedMap.next_scope<K: Key + Copy + Owned, S: Owned, R: Owned, E>(
 // Removes the scope at this path and everything inside it, whatever their grace, and returns their
 // entries, children first. This works between passes too. It isn't a visit, and abandoning the pass
 // doesn't undo it. A key or a name that the pass has used stays used until the next pass.
+//
+// This panics if the pass has entered the scope and hasn't left it yet.
 pub fn VisitedMap.close(edit self, path: [Step<K>]) -> List<Lapsed<K, S>> {
-  require not @is_open_at(path), "a scope can't be closed until the pass has left it"
-
   spec before = old self
 
-  claim never panics
+  claim never panics except [closed_too_soon]
   claim terminates
+  claim not before.is_inside(path)
   claim @open.size == old @open.size
   claim @is_in_same_pass(before) and @current_path() == before.current_path()
   claim @has_only_closed(before, path) and @tree.accounts_for(before.tree, result)
@@ -512,7 +513,11 @@ pub fn VisitedMap.close(edit self, path: [Step<K>]) -> List<Lapsed<K, S>> {
 
   var closed = List<Lapsed<K, S>>()
   proof nothing_to_close(self, path)
+  proof open_scopes_are_on_the_path(self, path.size)
   id = @tree.find(path) else return closed
+
+  // As a `require`, this would look the path up twice, and a caller's guards couldn't prove it.
+  if @open.get(path.size)?.id == id { closed_too_soon() }
   if @is_in_pass() and @tree.visits(id).last_pass == @pass {
     @closed.note(@tree, @pass, id)
 
@@ -553,17 +558,9 @@ pub fn VisitedMap.clear(edit self) -> List<Lapsed<K, S>> {
 // At a billion passes a second, this takes nearly three centuries.
 internal fn out_of_pass_numbers() -> never { panic("a map can't run more than 2^63 - 1 passes") }
 
+fn closed_too_soon() -> never { panic("a scope can't be closed until the pass has left it") }
+
 fn VisitedMap.current(self) -> edit OpenScope<K, S> { @open[@open.size - 1] }
-
-// Whether the pass has entered the scope at this path, and hasn't left it yet.
-fn VisitedMap.is_open_at(self, path: [Step<K>]) -> Bool {
-  claim never panics
-  claim terminates
-  claim result == @is_inside(path)
-
-  proof open_scopes_are_on_the_path(self, path.size)
-  path.size < @open.size and @tree.find(path) == @open[path.size].id
-}
 
 // This is apart from `state` for the proofs' sake, since that can't have claims.
 fn VisitedMap.set_state(edit self, take state: S) {

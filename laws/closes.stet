@@ -128,7 +128,7 @@ fn take_action(edit map: Counts, action: Action) {
     }
     :close(top) => {
       if map.path().first_items(top.size) == top[..] { return }
-      _ = map.close(top)
+      close_unopened(edit map, top)
       proof visited.close_remembers_uses(map, old map, top)
     }
   }
@@ -160,6 +160,17 @@ spec fn remembers_uses(map: Counts, before: Counts) -> Bool {
     }
 }
 
+// A close only panics if the scope is open.
+fn close_unopened(edit map: Counts, top: Route) {
+  proved require not map.is_inside(top)
+
+  claim never panics
+  claim terminates
+
+  proof visited.open_scopes_are_on_the_path(map, top.size)
+  _ = map.close(top)
+}
+
 // Closes that are in order return, and so do the calls among them.
 pub fn close_in_order(edit map: Counts, before: Route, actions: [Action], is_abandoned: Bool) {
   require not map.is_in_pass()
@@ -168,7 +179,7 @@ pub fn close_in_order(edit map: Counts, before: Route, actions: [Action], is_aba
   claim terminates
   claim not map.is_in_pass()
 
-  _ = map.close(before)
+  close_unopened(edit map, before)
   map.begin_pass()
   take_actions(edit map, actions)
   if is_abandoned { map.abandon_pass() } else { _ = leave_and_end_pass(edit map) }

@@ -40,8 +40,10 @@ fn by_hand(edit map: Counts, names: [Str]) {
   _ = map.path_of_name("a")
   map.leave()
   _ = map.get(map.path())
+  _ = map.close(map.path() + [:key("a")])
   map.leave()
   _ = map.end_pass()
+  _ = map.close([:key("x")])
   map.begin_pass()
   map.abandon_pass()
   _ = map.clear()
@@ -66,6 +68,7 @@ fn by_bodies(edit map: Counts, names: [Str]) {
     if not root.is_in_pass() { panic("no body abandons the pass") }
     root.scope("a", _ => {}) catch _ {}
     if not root.is_in_pass() { panic("no body abandons the pass") }
+    _ = root.close([:key("a")])
     root.skip_next()
   })
 
