@@ -85,6 +85,35 @@ fn main() {
 - A named scope that a pass doesn't ask for is an ordinary child of its latest parent, even if a
   body that failed elsewhere would have fetched it.
 
+## Closing a document
+
+`close` removes one scope at once, with everything inside it, and returns their entries as the end
+of a pass does. It doesn't wait for any grace, and it reaches inside skipped scopes.
+
+```stet
+import local/visited { VisitedMap }
+
+fn main() {
+  var views = VisitedMap<Text, Int>.new()
+  _ = views.run_pass((edit window) => window.scope("report", (edit doc) => {
+    doc.set_grace(100)
+    doc.scope("scroll", (edit scroll) => { _ = scroll.state(() => 40) })
+  }))
+
+  for entry in views.close([:key("report")]) {
+    // This prints "/report/scroll was at 40".
+    Console.print("{visited.path_text(entry.path)} was at {entry.state}")
+  }
+}
+```
+
+- It works between passes and during one. It isn't a visit, and abandoning the pass doesn't undo it.
+- It panics if the pass has entered the scope and hasn't left it, which includes the root. So if you
+  notice a close button inside a scope, keep its `path()`, and close that once you've left.
+- The closed paths and names then find nothing. A scope that returns has no state and no grace.
+- A key or a name that the pass has already used stays used, so using it again fails with
+  `DuplicateKey` until the next pass. Siblings without keys keep their numbers.
+
 ## Calls
 
 A key can be of any type that a Map's can, and a name has the same type. A state can be any type
@@ -105,6 +134,7 @@ it uses two such maps, catch one.
 | `path()` | Returns the current scope's path, such as `[:key("inbox"), :nth(0), :name("doc")]`. |
 | `get(path)` | Returns the state at a path, if there is one, to read or edit. It isn't a visit, and it works between passes too. |
 | `path_of_name(name)` | Returns the present path of the scope that has this name, if there is one. It isn't a visit either, and works between passes too. |
+| `close(path)` | Removes the scope at a path and everything inside it, and returns their entries, children first. If no scope has the path, it does nothing. Between passes, closing the empty path clears the map. |
 | `clear()` | Between passes, removes and returns every entry, children first. Call it at shutdown. |
 | `visited.path_text(path)` | Writes a path for a person to read, as in `/inbox/#0/@doc`. Don't use it as an id: the key "a/b" looks like two steps, "#0" like a number, and "@doc" like a name. |
 
@@ -118,7 +148,8 @@ begins another. It may abandon the pass, or stop with scopes still open, but onl
 A program that says `must only panic explicitly` has to prove that its calls are in order. For that,
 begin each body with `if not scope.is_in_pass() { panic("…") }`, and repeat the test after you catch
 a body's failure. The prover then no longer knows the depth, so catch those inside `run_pass` or
-`scope`, and not before a `leave` or an `end_pass` of your own.
+`scope`, and not before a `leave` or an `end_pass` of your own. `close` needs no proof, since it
+panics explicitly.
 
 ## When an entry lapses
 
@@ -136,11 +167,12 @@ that, the scope keeps the contents that the body hadn't reached.
 
 Entering a scope takes constant time on average, even if it moves, and whatever it carries. Leaving
 one looks through its children only if some were missed. Ending a pass leaves the root, and
-otherwise takes time only for what was missed or has lapsed, so skipped contents cost nothing. The
-map reuses the memory of lapsed scopes, and doesn't shrink.
+otherwise takes time only for what was missed or has lapsed, so skipped contents cost nothing. A
+close takes time only for its path and for what it removes. The map reuses the memory of lapsed and
+closed scopes, and doesn't shrink.
 
-Each lapsed entry gets its own copy of its path, so handing back a chain of nested states takes time
-and memory that grow as the square of its depth. A chain of 1,000 took 0.01 s and 13 MB, and one of
+Each entry gets its own copy of its path, so handing back a chain of nested states takes time and
+memory that grow as the square of its depth. A chain of 1,000 took 0.01 s and 13 MB, and one of
 10,000 took 0.9 s and 580 MB.
 
 [bench/main.stet](bench/main.stet) makes passes over 100,000 scopes with Int keys. On one core, a
@@ -148,6 +180,7 @@ pass took about 2 ms if nothing had changed, 4 to 8 ms if the rows were shuffled
 all were replaced. Skipping their 1,000 parents took 0.03 ms.
 [bench/moves.stet](bench/moves.stet) has 100,000 named rows. A pass took about 2 ms if none moved,
 and 8 ms if all of them moved to another list.
+[bench/closes.stet](bench/closes.stet) closes 100,000 rows one by one, in a pass of 7 to 20 ms.
 
 ## What's proved
 
@@ -162,14 +195,17 @@ These are proved for Text keys and Int states. Each call's own claims are in
   scope changes.
 - No two scopes have the same name, and `path_of_name` finds the one that has it, if any does.
 - A key is refused exactly when the pass has already used it in that scope, and a name when the pass
-  has used it anywhere. The refusal has the current scope's path with the key or the name added, and
-  changes nothing.
+  has used it anywhere, even if it then closed it. The refusal has the current scope's path with the
+  key or the name added, and changes nothing.
 - Each pass numbers a scope's children without keys from 0, one by one, whatever keyed or named
-  siblings come among them.
+  siblings come among them, and whatever it closes.
 - Ending a pass removes exactly the entries that lapse by the rule above. It never removes one that
   the pass visited, or that's still inside a scope that it skipped.
-- `end_pass` and `clear` return each entry that they remove just once, with its latest path and its
-  state, and children before parents. The other calls by hand remove no state.
+- `end_pass`, `close` and `clear` return each entry that they remove just once, with its latest path
+  and its state, and children before parents. The other calls by hand remove no state.
+- `close` removes the scope at its path and everything inside it, so those paths and names find
+  nothing, and there's nothing left of them to hand back again. Every other scope keeps its state,
+  its grace and its misses, and the pass ends just as it would have for those.
 - An abandoned pass expires nothing and uses up no grace.
 - A scope with a grace of g keeps all of its states through g misses and loses them at the next,
   with any number of abandoned passes among those. It only goes sooner if a scope around it lapses.
@@ -181,19 +217,22 @@ These are proved for Text keys and Int states. Each call's own claims are in
 - `run_pass` ends the pass as `end_pass` does if the body returns, and expires nothing if it fails.
 - Calls that are in order end, and don't panic, unless a map begins more than 2^63 - 1 passes.
 
-**Where the proofs stop.** The laws about `run_pass` and the three kinds of scope cover a body that
-makes any calls by hand that are in order, and then returns, fails, or abandons the pass and fails.
-Bodies that run other bodies are only tested. No proof covers running out of memory, or what your
-own body or `make` does besides calling the map.
+**Where the proofs stop.** The laws that follow a state through a whole pass or a grace period are
+about passes that don't call `close`. What each close keeps is proved separately, as above. The laws
+about `run_pass` and the three kinds of scope cover a body that makes any other calls by hand that
+are in order, and then returns, fails, or abandons the pass and fails. Bodies that close scopes or
+run other bodies are only tested. No proof covers running out of memory, or what your own body or
+`make` does besides calling the map.
 
-**Checked on every call.** The order of calls, that a body stays in its scope and its pass, and that
-a grace isn't negative. That these checks stop a misuse is only tested. They can miss a body that
-swaps its map with a second map, if that one is in a body too.
+**Checked on every call.** The order of calls, that a scope has been left before it's closed, that a
+body stays in its scope and its pass, and that a grace isn't negative. That these checks stop a
+misuse is only tested. They can miss a body that swaps its map with a second map, if that one is in
+a body too.
 
 **Only tested.** `path_text`, the text of a `DuplicateKey`, and that a body's result or failure
 reaches its caller unchanged. The tests also compare the map with a plain model over random passes,
-which move named scopes and mix calls by hand with nested bodies that fail partway. And they try one
-state that's 100,000 scopes deep, 50,000 siblings, record keys, and states that can't be copied. A
-script runs the examples above in a program of its own, and proves a claim there that rests on this
-package's. Another proves the guards of a program that makes every call. A third checks that moves
-among 100,000 siblings are fast.
+which move and close scopes and mix calls by hand with nested bodies that fail partway. And they try
+one state that's 100,000 scopes deep, 50,000 siblings, record keys, and states that can't be copied.
+A script runs the examples above in a program of its own, and proves a claim there that rests on
+this package's. Another proves the guards of a program that makes every call. Two more check that
+moves and closes among 100,000 siblings are fast.

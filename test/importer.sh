@@ -24,6 +24,7 @@ check_example() {
 check_example 1 "/search closed after 2 frames"
 check_example 2 "/left/@doc is scrolled to 30
 /right/@doc is scrolled to 40"
+check_example 3 "/report/scroll was at 40"
 
 # A claim that rests on ours has them proved again for the program's own types, and without the
 # searches that are saved in proofs/found.
