@@ -191,12 +191,6 @@ internal proof fn closed_stay_closed<K: Key + Copy + Owned, S: Owned>(
     if path.last() is some(step) {
       if map.tree.locate(path[..path.size - 1]) is some(id) and map.closed.has_step(id, step) {
         prove is_visited(before.tree, map.pass, id)
-        prove before.tree.locate(path[..path.size - 1]) == id
-      }
-
-      if before.tree.locate(path[..path.size - 1]) is some(id) and map.closed.has_step(id, step) {
-        prove is_visited(before.tree, map.pass, id)
-        prove map.tree.locate(path[..path.size - 1]) == id
       }
     }
   }
@@ -225,8 +219,6 @@ internal proof fn close_remembers_uses<K: Key + Copy + Owned, S: Owned>(
 
   claim every path: List<Step<K>> {
     if before.is_in_closed(path) { map.is_in_closed(path) }
-  } by {
-    prove if before.was_visited(top) { map.was_closed(top) }
   }
 
   claim every path: List<Step<K>> {
@@ -234,10 +226,6 @@ internal proof fn close_remembers_uses<K: Key + Copy + Owned, S: Owned>(
       map.was_used(path) == before.was_used(path)
     }
   } by {
-    prove if before.was_visited(top) { map.was_closed(top) }
-    if top.is_prefix_of(path) {
-      prefix_was_visited(before, path, top.size)
-      prove path == top or top.is_prefix_of(path[..path.size - 1])
-    }
+    if top.is_prefix_of(path) { prefix_was_visited(before, path, top.size) }
   }
 }
