@@ -42,6 +42,7 @@ pub fn visit_name_among_others(
   path = map.path()
   make_calls(edit map, later)
   prove map.place_of(name) == path and map.was_visited(path)
+  proof visited.named_scope_keeps_state(map, old map, name)
   proof visited.spares_visited_and_skipped(map)
   _ = map.end_pass()
   path

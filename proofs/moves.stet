@@ -113,3 +113,23 @@ internal proof fn fetch_spares_visited<K: Key + Copy + Owned, S: Owned>(
     }
   }
 }
+
+// A name leads to the same scope wherever that has moved, and so to the same state. Without this,
+// the law that says so takes a long search.
+internal proof fn named_scope_keeps_state<K: Key + Copy + Owned, S: Owned>(
+  map: VisitedMap<K, S>,
+  before: VisitedMap<K, S>,
+  name: K,
+) {
+  require map.keeps_scopes(before)
+
+  claim if before.place_of(name) is some(from) and before.state_at(from) is not none {
+    map.place_of(name) is some(to) and identical(map.state_at(to), before.state_at(from))
+  }
+
+  if before.tree.named(name) is some(id) {
+    prove map.tree.named(name) == id
+    prove before.tree.locate(before.tree.path_of(id)) == id
+    prove map.tree.locate(map.tree.path_of(id)) == id
+  }
+}
