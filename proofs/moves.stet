@@ -127,9 +127,5 @@ internal proof fn named_scope_keeps_state<K: Key + Copy + Owned, S: Owned>(
     map.place_of(name) is some(to) and identical(map.state_at(to), before.state_at(from))
   }
 
-  if before.tree.named(name) is some(id) {
-    prove map.tree.named(name) == id
-    prove before.tree.locate(before.tree.path_of(id)) == id
-    prove map.tree.locate(map.tree.path_of(id)) == id
-  }
+  if before.tree.named(name) is some(id) { prove map.tree.named(name) == id }
 }
