@@ -189,7 +189,7 @@ These are proved for Text keys and Int states. Each call's own claims are in
 [laws/](laws).
 
 - An entry that a pass visits keeps its state, whichever other scopes the pass enters or moves, and
-  in whatever order. Editing one entry's state changes no other.
+  in whatever order, unless you close it. Editing one entry's state changes no other.
 - A scope that a pass asks for by name keeps its state, wherever that is. Everything inside it comes
   along, with its state, its grace and its misses. Nothing is left at the old paths, and no other
   scope changes.
@@ -209,8 +209,8 @@ These are proved for Text keys and Int states. Each call's own claims are in
 - An abandoned pass expires nothing and uses up no grace.
 - A scope with a grace of g keeps all of its states through g misses and loses them at the next,
   with any number of abandoned passes among those. It only goes sooner if a scope around it lapses.
-  This law stops at a pass that carries the scope elsewhere, or fetches a named scope out of it.
-  What each move and each end of a pass does to its count of misses is still proved.
+  This law stops at a close, and at a pass that carries the scope elsewhere or fetches a named scope
+  out of it. What each close, move and end of a pass does to its count of misses is still proved.
 - `scope`, `next_scope` and `named_scope` enter and leave as the calls by hand do. If the body
   fails, the scopes that it was still in keep their contents, from its own scope inward, and no
   other scope is changed on that account.
