@@ -195,39 +195,46 @@ These are proved for Text keys and Int states. Each call's own claims are in
   scope changes.
 - No two scopes have the same name, and `path_of_name` finds the one that has it, if any does.
 - A key is refused exactly when the pass has already used it in that scope, and a name when the pass
-  has used it anywhere, even if it then closed it. The refusal has the current scope's path with the
-  key or the name added, and changes nothing.
+  has used it anywhere. Closing the scope in between makes no difference. A refusal changes nothing,
+  and has the path that you tried to enter.
 - Each pass numbers a scope's children without keys from 0, one by one, whatever keyed or named
   siblings come among them, and whatever it closes.
-- Ending a pass removes exactly the entries that lapse by the rule above. It never removes one that
-  the pass visited, or that's still inside a scope that it skipped.
+- Ending a pass removes exactly the entries that [lapse](#when-an-entry-lapses). It never removes
+  one that the pass visited, or that's still inside a scope that it skipped.
 - `end_pass`, `close` and `clear` return each entry that they remove just once, with its latest path
   and its state, and children before parents. The other calls by hand remove no state.
-- `close` removes the scope at its path and everything inside it, so those paths and names find
-  nothing, and there's nothing left of them to hand back again. Every other scope keeps its state,
-  its grace and its misses, and the pass ends just as it would have for those.
+- `close` removes the scope at its path and everything inside it. Those paths and names then find
+  nothing, and their entries aren't handed back again. Every other scope keeps its state, its grace
+  and its misses, so it lapses no sooner or later.
 - An abandoned pass expires nothing and uses up no grace.
 - A scope with a grace of g keeps all of its states through g misses and loses them at the next,
-  with any number of abandoned passes among those. It only goes sooner if a scope around it lapses.
-  This law stops at a close, and at a pass that carries the scope elsewhere or fetches a named scope
-  out of it. What each close, move and end of a pass does to its count of misses is still proved.
+  with any number of abandoned passes among those. It only goes sooner if a scope around it lapses,
+  or you close it.
 - `scope`, `next_scope` and `named_scope` enter and leave as the calls by hand do. If the body
   fails, the scopes that it was still in keep their contents, from its own scope inward, and no
   other scope is changed on that account.
 - `run_pass` ends the pass as `end_pass` does if the body returns, and expires nothing if it fails.
 - Calls that are in order end, and don't panic, unless a map begins more than 2^63 - 1 passes.
 
-**Where the proofs stop.** The laws that follow a state through a whole pass or a grace period are
-about passes that don't call `close`. What each close keeps is proved separately, as above. The laws
-about `run_pass` and the three kinds of scope cover a body that makes any other calls by hand that
-are in order, and then returns, fails, or abandons the pass and fails. Bodies that close scopes or
-run other bodies are only tested. No proof covers running out of memory, or what your own body or
-`make` does besides calling the map.
+**Where the proofs stop.**
+
+- The rules about `run_pass` and the three kinds of scope are proved for a body that makes its calls
+  by hand, and then returns, fails, or abandons the pass and fails. A body that calls `close` or
+  runs another body is only tested. That includes a `scope` inside `run_pass`, as in the examples
+  above.
+- What each close, each move and each end of a pass does is proved. But the proofs only follow a
+  state through a whole pass, or a whole grace period, if nothing is closed meanwhile. They also
+  stop following a grace period if a move carries the scope elsewhere, or takes a named scope out of
+  it.
+- The rules don't hold if you put an earlier copy of the map back in its place. Entries that were
+  handed back since then can come back again, and states that were made since then are dropped.
+- No proof covers speed, running out of memory, or what your own body or `make` does besides calling
+  the map.
 
 **Checked on every call.** The order of calls, that a scope has been left before it's closed, that a
 body stays in its scope and its pass, and that a grace isn't negative. That these checks stop a
-misuse is only tested. They can miss a body that swaps its map with a second map, if that one is in
-a body too.
+misuse is only tested. They can miss a body that replaces its map with one from another body, even
+if that's a copy of the same map.
 
 **Only tested.** `path_text`, the text of a `DuplicateKey`, and that a body's result or failure
 reaches its caller unchanged. The tests also compare the map with a plain model over random passes,
