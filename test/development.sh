@@ -6,5 +6,8 @@ set -eu
 work=$(mktemp -d)
 trap 'rm -rf "$work"' EXIT
 
-stet build bench/long_list.stet --dev -o "$work/long_list"
-"$work/long_list"
+# The first two check their own times. The others would take minutes.
+for name in crowded long_list closes moves; do
+  stet build "bench/$name.stet" --dev -o "$work/$name"
+  timeout 30 "$work/$name"
+done
