@@ -169,7 +169,8 @@ Entering a scope takes constant time on average, even if it moves, and whatever 
 one looks through its children only if some were missed. Ending a pass leaves the root, and
 otherwise takes time only for what was missed or has lapsed, so skipped contents cost nothing. A
 close takes time only for its path and for what it removes. The map reuses the memory of lapsed and
-closed scopes, and doesn't shrink.
+closed scopes, and doesn't shrink. A development build, as from `stet run`, is a few times slower,
+however large the map is.
 
 Each entry gets its own copy of its path, so handing back a chain of nested states takes time and
 memory that grow as the square of its depth. A chain of 1,000 took 0.01 s and 13 MB, and one of

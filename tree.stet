@@ -3,7 +3,7 @@
 
 part proofs/tree
 
-import idmap { Id, IdMap }
+import ./arena { Arena, Id }
 
 // How a scope is told from its siblings: by its key, by how many siblings without a key or a name
 // were entered before it, or by a name that no other scope in the tree has.
@@ -40,7 +40,7 @@ pub type ScopeId<K: Key + Copy + Owned, S: Owned> = Id<Scope<K, S>>
 
 // Scopes refer to each other by id, so no walk recurses, and no depth overflows the stack.
 pub type Tree<K: Key + Copy + Owned, S: Owned> {
-  scopes: IdMap<Scope<K, S>>,
+  scopes: Arena<Scope<K, S>>,
   pub readonly root: ScopeId<K, S>,
   names: Map<K, ScopeId<K, S>> = Map(),
 
@@ -75,7 +75,7 @@ pub type Tree<K: Key + Copy + Owned, S: Owned> {
   }
 
 pub fn Tree.new() -> Tree<K, S> {
-  var scopes = IdMap.new<Scope<K, S>>()
+  var scopes = Arena<Scope<K, S>>.new()
   root = scopes.add(Scope { link: none })
   Tree { scopes, root }
 }

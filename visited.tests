@@ -606,6 +606,16 @@ test "a body that puts back a copy from its sibling's body panics" {
   })
 }
 
+test "a body that puts back a copy from a closed scope's body panics, though it reuses its slot" {
+  sim.allow_panics(1)
+  expect panics((edit map) => {
+    map.begin_pass()
+    saved = map.scope("a", (edit inner) => copy inner)
+    _ = map.close([:key("a")])
+    map.scope("b", (edit inner) => { inner = saved })
+  })
+}
+
 test "a body that swaps in a map that's between passes panics, even if it then fails" {
   sim.allow_panics(1)
   runner = each(Runner.all)
