@@ -33,6 +33,9 @@
     again.
 14. Closing a scope loses no state outside it, and nothing outside it lapses sooner or later for
     that.
+15. The map's memory stays in proportion to the most scopes that were alive at once, whichever
+    parents they were under. For rules 2, 8 and 12, a scope that a pass has visited and closed
+    counts as alive until that pass ends.
 
 ## Other rules
 - A scope that was never asked for a state isn't handed back when it lapses or is closed, though its

@@ -168,9 +168,14 @@ that, the scope keeps the contents that the body hadn't reached.
 Entering a scope takes constant time on average, even if it moves, and whatever it carries. Leaving
 one looks through its children only if some were missed. Ending a pass leaves the root, and
 otherwise takes time only for what was missed or has lapsed, so skipped contents cost nothing. A
-close takes time only for its path and for what it removes. The map reuses the memory of lapsed and
-closed scopes, and doesn't shrink. A development build, as from `stet run`, is a few times slower,
-however large the map is.
+close takes time only for its path and for what it removes. A development build, as from
+`stet run`, is a few times slower, however large the map is.
+
+The map's memory is in proportion to the most scopes that were alive at once, whichever parents they
+were under, and it may stay at that peak. For that, beginning a pass now and then looks through
+every scope to free spare room, which takes no longer than adding the scopes that needed it did. A
+pass also remembers each scope that it has visited and closed, until it ends.
+[bench/folders.stet](bench/folders.stet) opens 1,000 folders of 10,000 rows in turn, in 10 MB.
 
 Each entry gets its own copy of its path, so handing back a chain of nested states takes time and
 memory that grow as the square of its depth. A chain of 1,000 took 0.01 s and 13 MB, and one of

@@ -69,6 +69,9 @@ pub fn Arena.remove(edit self, id: Id<T>) -> T? {
   slot.value.take()
 }
 
+// Vacant slots are used first, so this is the most values that the arena has held at once.
+pub fn Arena.slot_count(self) -> Size { @slots.size }
+
 // This and `ids` look at every slot.
 pub fn Arena.size(self) -> Size { @slots.count(slot => slot.value is not none) }
 

@@ -15,7 +15,7 @@ test "an id finds its own value until that's removed, and then never again" (
 
     for at, id in ids { expect arena.get(id) == values[at] }
     most = max(most, values.count(value => value is not none))
-    expect arena.slots.size == most
+    expect arena.slot_count() == most
   }
 }
 

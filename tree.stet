@@ -32,6 +32,29 @@ pub type Scope<K: Key + Copy + Owned, S: Owned> {
   children: Map<Step<K>, Id<Scope<K, S>>> = Map(),
   visits: Visits = Visits {},
   state: S? = none,
+
+  // How many children it has memory for, since a Map doesn't shrink as its entries leave.
+  room: Size = 0,
+}
+
+// Lists a new child, and adds to `growth` if that takes more room.
+fn Scope.adopt(edit self, step: Step<K>, child: ScopeId<K, S>, edit growth: Int) {
+  @children[step] = child
+  if @children.size > @room {
+    @room = @children.size
+    growth = growth.saturating_add(1)  // It only matters whether this is past a far lower limit.
+  }
+}
+
+// Frees the room of the children that have left, and keeps the others in their order.
+fn Scope.trim(edit self) {
+  claim identical(self, Scope { ..old self, room: @room })
+
+  if @room == @children.size { return }
+
+  // This builds a new Map, since `shrink_to_fit` frees nothing in JavaScript.
+  @children = @children.filter((_, _) => true)
+  @room = @children.size
 }
 
 pub data Link<K: Key + Copy + Owned, S: Owned> { parent: Id<Scope<K, S>>, step: Step<K> }
@@ -43,6 +66,9 @@ pub type Tree<K: Key + Copy + Owned, S: Owned> {
   scopes: Arena<Scope<K, S>>,
   pub readonly root: ScopeId<K, S>,
   names: Map<K, ScopeId<K, S>> = Map(),
+
+  // How much room for children the scopes have gained since they were last trimmed.
+  growth: Int = 0,
 
   // The code finds a path by following the links.
   paths: ProofOnly<Paths<K, S>> = proof_only(:empty),
@@ -131,6 +157,22 @@ pub fn Tree.set_visits(edit self, id: ScopeId<K, S>, visits: Visits) {
   proof same_shape(self, old self)
 }
 
+// Trims every scope, once they've gained twice as much room as the largest tree so far has needed.
+// Until then they keep it, so rows that come and go among a few parents don't pay for new room each
+// time. The walk takes no more time than that growth did.
+pub fn Tree.trim_if_due(edit self) {
+  claim never panics
+  claim terminates
+  claim @has_same_shape(old self) and @has_same_states(old self)
+  claim @has_every_scope(old self)
+  claim every id: ScopeId<K, S> { @visits_of(id) == (old self).visits_of(id) }
+
+  if @growth <= 2 * @scopes.slot_count() { return }
+  for id in @scopes.ids() { @scopes.at(id).trim() }
+  @growth = 0
+  proof same_shape(self, old self)
+}
+
 pub fn Tree.children(self, id: ScopeId<K, S>) -> read Map<Step<K>, ScopeId<K, S>> {
   @scopes.at(id).children
 }
@@ -187,7 +229,7 @@ internal fn Tree.move(edit self, id: ScopeId<K, S>, parent: ScopeId<K, S>) {
   link = @scopes.at(id).link else panic("the root has no name")
   if link.parent == parent { return }
   @scopes.at(link.parent).children.swap_remove(link.step)
-  @scopes.at(parent).children[link.step] = id
+  @scopes.at(parent).adopt(link.step, id, edit @growth)
   @paths = proof_only(@paths.with_move(before.path_of(id), before.path_of(parent) + [link.step]))
   proof paths_follow_links(before, id, parent, link.step)
   @scopes.at(id).link = Link { parent, step: link.step }
@@ -243,7 +285,7 @@ internal inline fn Tree.child_or_insert(
   if @child(parent, step) is some(child) { return child }
   child = @scopes.add(Scope { link: Link { parent, step } })
   @paths = proof_only(@paths.with_path(child, before.path_of(parent) + [step]))
-  @scopes.at(parent).children[step] = child
+  @scopes.at(parent).adopt(step, child, edit @growth)
   if step is :name(name) { @names[name] = child }
   prove child != @root and not before.has(child) and @has(child)
   proof one_more_path(self, before, child)

@@ -134,6 +134,7 @@ pub fn VisitedMap.begin_pass(edit self) {
   claim @has_only_visited(old self, []) and @has_closed_nothing()
 
   @pass = @pass.checked_add(1) else out_of_pass_numbers()
+  @tree.trim_if_due()
   @tree.set_visits(@tree.root, @tree.visits(@tree.root).renewed(@pass))
   @open.push(OpenScope { id: @tree.root })
   @held = Hold {}
