@@ -75,3 +75,63 @@ a name was used twice in one pass: /@a
 0 lapsed
 /a/notes=2 /a/title=1
 END
+
+# The same holds for every call that runs a body, whichever call in that body repeats a key or a
+# name. A failure of the body's own arrives unchanged beside those.
+cat > src/main.stet <<'END'
+import local/visited { DuplicateKey, VisitedMap }
+
+type Views = VisitedMap<Text, Int>
+data NoRoom { needed: Int }
+
+// A call that asks for no key or name adds no failure of its own.
+fn draw_nothing(edit views: Views) fails nothing {
+  _ = views.run_pass((edit root) => root.next_scope(_ => {}))
+}
+
+// A function that passes a body on needn't say whether that can repeat a key.
+fn draw_row<E>(edit views: Views, body: fn(edit Views) fails E) {
+  views.scope("row", (edit row) => row.named_scope("row", body))
+}
+
+fn main() {
+  var views = Views.new()
+  draw_nothing(edit views)
+  _ = views.run_pass((edit root) => draw_row(edit root, (edit row) => row.skip("x")))
+END
+: > "$work/expected"
+
+# Takes a call that lacks its body and its last parenthesis, and the path where it runs the body.
+add_catches() {
+  for repeat in 'enter("x"); row.leave()' 'skip("x")' 'scope("x", _ => {})' \
+    'enter_named("x"); row.leave()' 'skip_named("x")' 'named_scope("x", _ => {})'
+  do
+    cat >> src/main.stet <<END
+  for is_full in [false, true] {
+    if "$2" != "" { views.begin_pass() }
+    _ = views.$1(edit row) => for _ in 0..2 {
+      row.$repeat
+      if is_full { fail NoRoom { needed: 7 } }
+    }) catch failure {
+      match failure {
+        DuplicateKey { path } => Console.print(visited.path_text(path))
+        NoRoom { needed } => Console.print("needed {needed}")
+      }
+    }
+
+    if "$2" != "" { _ = views.end_pass() }
+  }
+
+END
+    case $repeat in *named*) step=@x ;; *) step=x ;; esac
+    printf '%s\n' "$2/$step" "needed 7" >> "$work/expected"
+  done
+}
+
+add_catches 'scope("a", ' /a
+add_catches 'named_scope("a", ' /@a
+add_catches 'next_scope(' '/#0'
+add_catches 'run_pass(' ''
+echo '}' >> src/main.stet
+stet run src/main.stet > "$work/printed"
+diff "$work/expected" "$work/printed"
