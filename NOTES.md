@@ -36,6 +36,8 @@
 15. The map's memory stays in proportion to the most scopes that were alive at once, whichever
     parents they were under. For rules 2, 8 and 12, a scope that a pass has visited and closed
     counts as alive until that pass ends.
+16. Wherever I ask for a scope, I can catch a repeated key or name, read its path, and go on with
+    the pass.
 
 ## Other rules
 - A scope that was never asked for a state isn't handed back when it lapses or is closed, though its
@@ -44,8 +46,8 @@
 - Lapsed entries come in the same order for the same calls, but only "children first" is promised.
 - A key or a name that returns after its scope has lapsed, or the map was cleared, starts afresh,
   with no state and no grace.
-- A repeated key or name fails at its second use, and enters and moves nothing. The caller may catch
-  that and go on with the pass. The failure's text says whether it was a key or a name.
+- A repeated key or name fails at its second use, and enters and moves nothing. The failure's text
+  says whether it was a key or a name.
 - An abandoned pass isn't undone. A scope that it visited starts its grace period afresh, and if it
   lowered a grace, the next pass may expire that scope.
 - Moving a named scope isn't a visit to its old parent, and doesn't keep that alive.

@@ -138,6 +138,11 @@ it uses two such maps, catch one.
 | `clear()` | Between passes, removes and returns every entry, children first. Call it at shutdown. |
 | `visited.path_text(path)` | Writes a path for a person to read, as in `/inbox/#0/@doc`. Don't use it as an id: the key "a/b" looks like two steps, "#0" like a number, and "@doc" like a name. |
 
+You can catch a `DuplicateKey` wherever you ask for a scope, and go on with the pass, as in
+`list.scope(id, draw_row) catch DuplicateKey { path } { … }`. The path says whether the repeat was
+that scope or one inside it. If you catch it around a generic function of your own that passes a
+body on, list it in that body's type, as in `fails DuplicateKey<Text> | E`.
+
 Where closures don't suit, use `begin_pass()`, `enter(key)`, `enter_next()`, `enter_named(name)`,
 `leave()`, and `end_pass()` or `abandon_pass()`. `is_in_pass()` says whether a pass is open. Calls
 that are out of order panic, such as ending a pass with a scope still open.

@@ -421,10 +421,12 @@ pub fn VisitedMap.run_pass<K: Key + Copy + Owned, S: Owned, E>(
 // Enters the scope that has this key, runs `body` there and leaves. If `body` fails, the scope
 // keeps its contents, so a caller that catches the failure loses nothing that `body` hadn't
 // reached.
+//
+// If `body`'s type didn't list DuplicateKey apart from E, a caller couldn't catch and read one.
 pub fn VisitedMap.scope<K: Key + Copy + Owned, S: Owned, R: Owned, E>(
   edit self,
   take key: K,
-  body: fn(edit VisitedMap<K, S>) -> R fails E,
+  body: fn(edit VisitedMap<K, S>) -> R fails DuplicateKey<K> | E,
 ) -> R fails DuplicateKey<K> | E {
   require @is_in_pass()
 
@@ -447,7 +449,7 @@ pub fn VisitedMap.scope<K: Key + Copy + Owned, S: Owned, R: Owned, E>(
 pub fn VisitedMap.named_scope<K: Key + Copy + Owned, S: Owned, R: Owned, E>(
   edit self,
   take name: K,
-  body: fn(edit VisitedMap<K, S>) -> R fails E,
+  body: fn(edit VisitedMap<K, S>) -> R fails DuplicateKey<K> | E,
 ) -> R fails DuplicateKey<K> | E {
   require @is_in_pass()
 
