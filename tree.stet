@@ -48,7 +48,9 @@ fn Scope.adopt(edit self, step: Step<K>, child: ScopeId<K, S>, edit growth: Int)
 
 // Frees the room of the children that have left, and keeps the others in their order.
 fn Scope.trim(edit self) {
-  claim identical(self, Scope { ..old self, room: @room })
+  claim identical(self, Scope { ..old self, children: @children, room: @room })
+  claim @children.entry_list() == (old @children).entry_list()
+  claim every step: Step<K> { @children.get(step) == (old @children).get(step) }
 
   if @room == @children.size { return }
 
@@ -168,7 +170,18 @@ pub fn Tree.trim_if_due(edit self) {
   claim every id: ScopeId<K, S> { @visits_of(id) == (old self).visits_of(id) }
 
   if @growth <= 2 * @scopes.slot_count() { return }
-  for id in @scopes.ids() { @scopes.at(id).trim() }
+  for id in @scopes.ids() {
+    invariant every other: ScopeId<K, S> {
+      @has(other) == (old self).has(other) and if @has(other) { @has_same_scope(old self, other) }
+    }
+
+    invariant every other: ScopeId<K, S> {
+      every step: Step<K> { @child_of(other, step) == (old self).child_of(other, step) }
+    }
+
+    @scopes.at(id).trim()
+  }
+
   @growth = 0
   proof same_shape(self, old self)
 }

@@ -82,9 +82,11 @@ fn leave_and_end_pass(edit map: Counts) -> List<Lapsed<Text, Int>> {
     invariant map.is_in_same_body(old map)
     decreases map.current_path().size
 
+    proof visited.current_scope_is_sound(map)
     map.leave()
   }
 
+  proof visited.current_scope_is_sound(map)
   map.end_pass()
 }
 

@@ -209,6 +209,12 @@ spec fn has_expired<K: Key + Copy + Owned, S: Owned>(
     }
 }
 
+internal proof fn current_scope_is_sound<K: Key + Copy + Owned, S: Owned>(map: VisitedMap<K, S>) {
+  claim if map.is_in_pass() {
+    map.was_visited(map.current_path()) and map.current_path().size == map.open.size - 1
+  }
+}
+
 internal proof fn prefix_was_visited<K: Key + Copy + Owned, S: Owned>(
   map: VisitedMap<K, S>,
   path: [Step<K>],
