@@ -229,6 +229,13 @@ These are proved for Text keys and Int states. Each call's own claims are in
 
 **Where the proofs stop.**
 
+- A claim of your own that rests on these has them proved again, for your own types. The claim that
+  beginning a pass and abandoning it leaves the states the same is checked for these keys: `Text`,
+  `Int`, `Size`, `Bool`, `Char`, `u8`, `u16`, `u32`, `u64`, `i8`, `i16`, `i32`, `i128`, `Int?`,
+  `u8?`, `List<u8>`, `[u8; 4]`, `(Int, Text)`, one record and two variants. With other types of key,
+  or other claims, the proof may fail inside this package, which would stop your release.
+  [slow/key_types.sh](slow/key_types.sh) checks that list, and the scripts in test/ check `Text`,
+  `u8` and `i8`.
 - The rules about `run_pass` and the three kinds of scope are proved for a body that makes its calls
   by hand, and then returns, fails, or abandons the pass and fails. A body that calls `close` or
   runs another body is only tested. That includes a `scope` inside `run_pass`, as in the examples

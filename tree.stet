@@ -222,6 +222,8 @@ pub fn Tree.named(self, name: K) -> ScopeId<K, S>? {
   claim never panics
   claim every id: ScopeId<K, S> { (result == id) == (@step_of(id) == :name(name)) }
 
+  // The prover finds this by itself for most types of key, but not for `u8` or `i8`.
+  prove if @names.get(name) is some(id) { @step_of(id) == :name(name) }
   try @names.get(name)
 }
 
