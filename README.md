@@ -182,9 +182,14 @@ every scope to free spare room, which takes no longer than adding the scopes tha
 pass also remembers each scope that it has visited and closed, until it ends.
 [bench/folders.stet](bench/folders.stet) opens 1,000 folders of 10,000 rows in turn, in 10 MB.
 
-Each entry gets its own copy of its path, so handing back a chain of nested states takes time and
-memory that grow as the square of its depth. A chain of 1,000 took 0.01 s and 13 MB, and one of
-10,000 took 0.9 s and 580 MB.
+Each entry gets its own copy of its path, and of every key in it. So handing back a chain of nested
+states takes time and memory that grow as the square of its depth, and more for keys that own
+memory. Longer keys than these take more still.
+
+| Keys | A chain of 1,000 | A chain of 10,000 |
+|-|-|-|
+| Int | 7 MB, and under 0.01 s | 580 MB, and up to 0.9 s |
+| The Text "reply" | 27 MB, and 0.01 s | 3 GB, and up to 2.6 s |
 
 [bench/main.stet](bench/main.stet) makes passes over 100,000 scopes with Int keys. On one core, a
 pass took about 2 ms if nothing had changed, 4 to 8 ms if the rows were shuffled, and 12 to 20 ms if
