@@ -1,11 +1,5 @@
 # Notes
 
-## Open questions
-- May a pass use a key or a name again once it has closed that scope? For now it may not, if it had
-  already entered or skipped the scope: the second use fails with `DuplicateKey`, and the scope
-  starts afresh in the next pass. The ticket says that a closed scope starts afresh "when it's next
-  entered", but it doesn't set aside rules 2 and 12, and SPEC.md says the same of keys.
-
 ## Rules that must always hold
 1. An entry that I visit in every pass keeps its state until I close it, however I reorder its keyed
    siblings.
