@@ -251,8 +251,8 @@ These are proved for Text keys and Int states. Each call's own claims are in
   it.
 - The rules don't hold if you put an earlier copy of the map back in its place. Entries that were
   handed back since then can come back again, and states that were made since then are dropped.
-- No proof covers speed, running out of memory, or what your own body or `make` does besides calling
-  the map.
+- No proof covers speed, how much memory the map takes, running out of it, or what your own body or
+  `make` does besides calling the map.
 
 **Checked on every call.** The order of calls, that a scope has been left before it's closed, that a
 body stays in its scope and its pass, and that a grace isn't negative. That these checks stop a
@@ -265,4 +265,6 @@ which move and close scopes and mix calls by hand with nested bodies that fail p
 one state that's 100,000 scopes deep, 50,000 siblings, record keys, and states that can't be copied.
 A script runs the examples above in a program of its own, and proves a claim there that rests on
 this package's. Another proves the guards of a program that makes every call. Two more check that
-moves and closes among 100,000 siblings are fast.
+moves and closes among 100,000 siblings are fast, and one that a development build doesn't slow down
+as the map grows. The limit on memory is tested by a script, and by weighing the map after rows have
+come and gone in random ways. A last script catches a repeat at each call that runs a body.
