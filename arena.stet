@@ -83,9 +83,6 @@ pub fn Arena.ids(self) -> List<Id<T>> {
 
   var ids = List<Id<T>>()
   for at, slot in @slots {
-    invariant ids.size == @slots[..at].count(other => other.value is not none)
-    invariant every id: Id<T> { ids.has(id) == (@has(id) and id.slot < at) }
-
     if slot.value is not none { ids.push(Id { slot: u32(at), generation: slot.generation }) }
   }
 

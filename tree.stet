@@ -359,9 +359,6 @@ pub fn Tree.subtree(self, top: ScopeId<K, S>) -> List<ScopeId<K, S>> {
     proof pigeonhole(found, id => id, @scopes.ids())
     spec earlier = found
     parent = found[done]
-    prove not found[..done].has(parent)
-    prove every id in found { @parent_of(id) != parent }
-    prove @has(parent)
     children = @children(parent)
     for step, child in children {
       invariant earlier.is_prefix_of(found) and found.all_distinct(id => id)
@@ -381,7 +378,6 @@ pub fn Tree.subtree(self, top: ScopeId<K, S>) -> List<ScopeId<K, S>> {
       found.push(child)
     }
 
-    prove found[..done + 1] == earlier[..done] + [parent]
     done += 1
   }
 

@@ -79,7 +79,6 @@ fn leave_and_end_pass(edit map: Counts) -> List<Lapsed<Text, Int>> {
   claim not map.is_in_pass() and map.has_ended_pass(old map, result)
 
   while map.path().size > 0 {
-    invariant map.is_in_same_body(old map)
     decreases map.current_path().size
 
     proof visited.current_scope_is_sound(map)
@@ -141,11 +140,7 @@ fn take_actions(edit map: Counts, actions: [Action]) {
 
   claim map.is_in_same_body(old map) and remembers_uses(map, old map)
 
-  for action in actions {
-    invariant map.is_in_same_body(old map) and remembers_uses(map, old map)
-
-    take_action(edit map, action)
-  }
+  for action in actions { take_action(edit map, action) }
 }
 
 spec fn remembers_uses(map: Counts, before: Counts) -> Bool {

@@ -92,7 +92,6 @@ proof fn cut_spares_the_rest<K: Key + Copy + Owned, S: Owned>(
       }
     }
   } by {
-    prove before.locate(before.path_of(top)) == top
     if before.child_of(id, step) is some(child) {
       prove before.path_of(child) == before.path_of(id) + [step]
       prove before.locate(before.path_of(child)) == child

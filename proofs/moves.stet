@@ -18,7 +18,6 @@ proof fn same_path_is_same_scope<K: Key + Copy + Owned, S: Owned>(
       and then.locate(path) is some(earlier) {
     same_path_is_same_scope(now, then, pass, path[..path.size - 1])
     prove now.step_of(id) == step and now.step_of(earlier) == step
-    if step is :name(name) { prove now.named(name) == id and now.named(name) == earlier }
   }
 }
 

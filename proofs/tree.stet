@@ -182,7 +182,6 @@ proof fn paths_lead_to_moved_scopes<K: Key + Copy + Owned, S: Owned>(
 
   claim after.has_moved_paths(before, from, to)
 
-  prove from == to or before.locate(to) is none
   if from != to { nothing_below(before, to) }
   prove every id: ScopeId<K, S> { after.has(id) == before.has(id) }
   prove every path: List<Step<K>> {
