@@ -252,7 +252,8 @@ These are proved for Text keys and Int states. Each call's own claims are in
 - The rules don't hold if you put an earlier copy of the map back in its place. Entries that were
   handed back since then can come back again, and states that were made since then are dropped.
 - No proof covers speed, how much memory the map takes, running out of it, or what your own body or
-  `make` does besides calling the map.
+  `make` does besides calling the map. Like a Map, it runs out of memory at 2^32 - 1 scopes, which
+  is why your release lists the opt-out `out_of_memory`.
 
 **Checked on every call.** The order of calls, that a scope has been left before it's closed, that a
 body stays in its scope and its pass, and that a grace isn't negative. That these checks stop a

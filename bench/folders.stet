@@ -1,5 +1,6 @@
 // Opens each of a window's folders in turn, and panics if that takes too much memory or returns the
 // wrong entries. Its argument says how a folder loses its rows. test/memory.sh runs it.
+// Build it first, since under `stet run` the peak includes the compiler's.
 
 import unix { Process }
 import visited { Lapsed, Step, VisitedMap }
