@@ -2,7 +2,8 @@
 
 A map for programs that redraw or rerun in passes, such as an interface that's rebuilt in every
 frame. It keeps each entry's state under its nested key for as long as passes keep asking for it,
-and then hands the state back for you to clean up.
+and then hands the state back for you to clean up. Only Stet programs can call it, since it's
+generic.
 
 Add it to a Stet program with `stet add PATH-TO-THIS-FOLDER local/visited`.
 
@@ -130,7 +131,7 @@ it uses two such maps, catch one.
 | `state(make)` | Returns the current scope's state, to read or edit in place. `make` provides it the first time. |
 | `skip(key)`, `skip_next()`, `skip_named(name)` | Visits a scope without going into it, and keeps everything inside it. A named one moves here. |
 | `keep_contents()` | Keeps the current scope's children that this pass doesn't enter, as for the rows of a list that are off screen. |
-| `set_grace(passes)` | Lets the current scope survive that many passes that miss it. It stays set until you change it. |
+| `set_grace(passes)` | Lets the current scope survive that many passes that miss it. It stays set until you change it. A negative grace panics. |
 | `path()` | Returns the current scope's path, such as `[:key("inbox"), :nth(0), :name("doc")]`. |
 | `get(path)` | Returns the state at a path, if there is one, to read or edit. It isn't a visit, and it works between passes too. |
 | `path_of_name(name)` | Returns the present path of the scope that has this name, if there is one. It isn't a visit either, and works between passes too. |
@@ -150,6 +151,12 @@ that are out of order panic, such as ending a pass with a scope still open.
 A body can use those calls too. It panics if it leaves the scope that it's run in, ends the pass or
 begins another. It may abandon the pass, or stop with scopes still open, but only if it then fails.
 
+A body may put back a copy of the map that was made in that same body. That drops the states made
+since, and brings back those closed since. It mustn't put any other copy or map in its place. That
+usually panics as the body ends, but a map has no identity, so one from another body can go
+unnoticed, even if it's a copy of the same map. For example, two `run_pass` bodies can swap their
+maps if those have begun as many passes.
+
 A program that says `must only panic explicitly` has to prove that its calls are in order. For that,
 begin each body with `if not scope.is_in_pass() { panic("…") }`, and repeat the test after you catch
 a body's failure. The prover then no longer knows the depth, so catch those inside `run_pass` or
@@ -165,8 +172,9 @@ grace that had. So while a scope is skipped, or absent within its grace, nothing
 Entries are handed back under their latest paths.
 
 An abandoned pass misses nothing. States that it made or edited stay, and so do its moves and any
-grace that it set. If the body of a `scope`, a `next_scope` or a `named_scope` fails and you catch
-that, the scope keeps the contents that the body hadn't reached.
+grace that it set. So if it lowered a grace, the next pass may expire that scope. If the body of a
+`scope`, a `next_scope` or a `named_scope` fails and you catch that, the scope keeps the contents
+that the body hadn't reached.
 
 ## Speed
 
@@ -257,8 +265,7 @@ These are proved for Text keys and Int states. Each call's own claims are in
 
 **Checked on every call.** The order of calls, that a scope has been left before it's closed, that a
 body stays in its scope and its pass, and that a grace isn't negative. That these checks stop a
-misuse is only tested. They can miss a body that replaces its map with one from another body, even
-if that's a copy of the same map.
+misuse is only tested, and they [can miss](#calls) a body that replaces its map.
 
 **Only tested.** `path_text`, the text of a `DuplicateKey`, and that a body's result or failure
 reaches its caller unchanged. The tests also compare the map with a plain model over random passes,
