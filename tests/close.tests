@@ -2,7 +2,7 @@
 
 import sim
 import tasks
-import visited { DuplicateKey, VisitedMap, path_text }
+import visited { DuplicateKey, Lapsed, VisitedMap, path_text }
 import ./paths { describe, find, finish, go, leave_all, make, pass, place_of, steps }
 
 type Docs = VisitedMap<Text, Int>
@@ -231,6 +231,36 @@ test "a key or a name that the pass hasn't used starts afresh in the pass that c
   expect close(edit map, "/docs/a") == all_of_a
   make(edit map, "@find", 9)
   expect finish(edit map) == ""
+}
+
+test "a key that looks like a path is a single step" {
+  var map = Docs.new()
+  map.begin_pass()
+  map.scope("a/b", (edit inner) => { _ = inner.state(() => 1) })
+  make(edit map, "a/b", 2)
+  leave_all(edit map)
+  expect finish(edit map) == ""
+  expect map.get([:key("a/b")]) == 1 and map.get([:key("a"), :key("b")]) == 2
+  expect map.close([:key("a/b")]) == [Lapsed { path: [:key("a/b")], state: 1 }]
+  expect map.get([:key("a"), :key("b")]) == 2
+}
+
+test "closing a scope that's absent within its grace frees the names inside it" {
+  var map = Docs.new()
+  map.begin_pass()
+  make(edit map, "a", 1)
+  map.set_grace(5)
+  make(edit map, "@n", 2)
+  leave_all(edit map)
+  expect finish(edit map) == ""
+  expect pass(edit map, []) == ""
+  expect close(edit map, "/a") == "/a/@n=2 /a=1" and map.path_of_name("n") is none
+
+  map.begin_pass()
+  make(edit map, "@n", 9)
+  map.leave()
+  expect finish(edit map) == ""
+  expect pass(edit map, []) == "/@n=9"
 }
 
 unique type Texture { id: Int }
