@@ -3,7 +3,7 @@
 
 pub module
 
-part hold, terms, proofs/visited, proofs/moves, proofs/close
+part hold, closed, terms, proofs/visited, proofs/moves, proofs/close
 
 import ./tree { ScopeId, Tree, Visits }
 
@@ -45,15 +45,6 @@ type OpenScope<K: Key + Copy + Owned, S: Owned> {
   // The steps to the children that have been counted.
   entered: ProofOnly<List<Step<K>>> = proof_only([]),
 }
-
-// What the pass has visited and then closed. The tree has forgotten those scopes, but their keys,
-// numbers and names still count as used.
-type Closed<K: Key + Copy + Owned, S: Owned> {
-  // The steps to them, from each parent that's still in the tree.
-  steps: Map<ScopeId<K, S>, Set<Step<K>>> = Map(),
-  names: Set<K> = Set(),
-}
-  claim if @steps.is_empty() { @names.is_empty() }
 
 // Keeps states of type S in nested scopes, whose keys and names have type K.
 //
@@ -642,47 +633,6 @@ inline fn VisitedMap.enter_step(edit self, step: Step<K>) -> Bool {
   @open.push(OpenScope { id: child })
   proof visit_is_sound(old @tree, moved, @tree, @pass, old @open, @open, @missed, child)
   true
-}
-
-// Whether the pass has used up this step from this parent, on a scope that it has since closed.
-fn Closed.has(self, parent: ScopeId<K, S>, step: Step<K>) -> Bool {
-  if step is :name(name) { return @names.has(name) }
-  @steps.get(parent) is some(steps) and steps.has(step)
-}
-
-// Notes a scope that the pass has visited and is about to close, and the names that it used there.
-fn Closed.note(edit self, scopes: Tree<K, S>, pass: Int, top: ScopeId<K, S>) {
-  proved require scopes.has(top) and top != scopes.root
-
-  claim never panics
-  claim terminates
-  claim @has_noted(old self, scopes, pass, top)
-
-  inside = scopes.subtree(top)
-  for done, id in inside {
-    invariant every other: ScopeId<K, S> {
-      every step: Step<K> {
-        @has_step(other, step)
-          == ((old self).has_step(other, step) and not inside[..done].has(other))
-      }
-    }
-
-    invariant every name: K {
-      @names.has(name)
-        == ((old self).names.has(name)
-          or (scopes.named(name) is some(named)
-            and is_visited(scopes, pass, named)
-            and inside[..done].has(named)))
-    }
-
-    @steps.swap_remove(id)
-    if scopes.visits(id).last_pass == pass and scopes.link(id)?.step is some(:name(name)) {
-      @names.add(name)
-    }
-  }
-
-  link = scopes.link(top) else panic("a pass can't close the root")
-  @steps.get_or_insert(link.parent, Set()).add(link.step)
 }
 
 // Notes the children that the pass has missed in a scope that it's leaving.
