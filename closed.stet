@@ -43,7 +43,7 @@ fn Closed.note(edit self, scopes: Tree<K, S>, pass: Int, top: ScopeId<K, S>) {
     }
 
     @steps.swap_remove(id)
-    if scopes.visits(id).last_pass == pass and scopes.link(id)?.step is some(:name(name)) {
+    if scopes.visits(id).was_visited_in(pass) and scopes.link(id)?.step is some(:name(name)) {
       @names.add(name)
     }
   }

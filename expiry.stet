@@ -40,7 +40,7 @@ fn note_missed<K: Key + Copy + Owned, S: Owned>(
             and not _rest.has(last)))
     }
 
-    if scopes.visits(child).last_pass != pass { missed.push(child) }
+    if not scopes.visits(child).was_visited_in(pass) { missed.push(child) }
   }
 }
 
@@ -72,7 +72,7 @@ fn expire<K: Key + Copy + Owned, S: Owned>(
     if not scopes.contains(id) { continue }
     visits = scopes.visits(id)
     prove (old scopes).visits_of(id) == visits and scopes.path_of(id) == (old scopes).path_of(id)
-    if visits.last_pass == pass { continue }
+    if visits.was_visited_in(pass) { continue }
     if visits.missed < visits.grace {
       scopes.set_visits(id, Visits { ..visits, missed: visits.missed + 1 })
       prove every path: List<Step<K>> {

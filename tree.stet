@@ -24,6 +24,9 @@ pub data Visits {
   grace: Int = 0,
 }
 
+// Whether this pass, which has to be the latest, has entered or skipped the scope.
+pub inline fn Visits.was_visited_in(self, pass: Int) -> Bool { @last_pass == pass }
+
 // What's remembered once this pass has visited the scope. Only the grace carries over.
 pub fn Visits.renewed(self, pass: Int) -> Visits { Visits { last_pass: pass, grace: @grace } }
 

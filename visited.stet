@@ -507,7 +507,7 @@ pub fn VisitedMap.close(edit self, path: [Step<K>]) -> List<Lapsed<K, S>> {
 
   // As a `require`, this would look the path up twice, and a caller's guards couldn't prove it.
   if @open.get(path.size)?.id == id { closed_too_soon() }
-  if @is_in_pass() and @tree.visits(id).last_pass == @pass {
+  if @is_in_pass() and @tree.visits(id).was_visited_in(@pass) {
     @closed.note(@tree, @pass, id)
 
     // If the scope were still counted, that would hide a sibling that the pass misses.
@@ -590,7 +590,7 @@ inline fn VisitedMap.enter_step(edit self, step: Step<K>) -> Bool {
   prove not @closed.has_step(@current().id, step)
   if step is :name(name) and @tree.named(name) is some(id) {
     // The open scopes have all been visited, so this also stops a scope from moving into itself.
-    if @tree.visits(id).last_pass == @pass { return false }
+    if @tree.visits(id).was_visited_in(@pass) { return false }
     proof visited_are_outside(@tree, @pass, id)
     @tree.move(id, @current().id)
     proof open_scopes_survive_a_move(old @tree, @tree, @pass, @closed, @open, id)
@@ -605,7 +605,7 @@ inline fn VisitedMap.enter_step(edit self, step: Step<K>) -> Bool {
   child = @tree.child_or_insert(@current().id, step, guess: @current().children_entered)
   visits = @tree.visits(child)
   prove (visits.last_pass == @pass) == (old self).was_visited(inner)
-  if visits.last_pass == @pass { return false }
+  if visits.was_visited_in(@pass) { return false }
   proof children_are_unvisited(moved, @pass, child)
   @tree.set_visits(child, visits.renewed(@pass))
   proof only_one_child_is_visited(moved, @tree, @pass, @open[@open.size - 1].id, step, child)
