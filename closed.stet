@@ -12,7 +12,10 @@ type Closed<K: Key + Copy + Owned, S: Owned> {
   claim if @steps.is_empty() { @names.is_empty() }
 
 // Whether the pass has used up this step from this parent, on a scope that it has since closed.
-fn Closed.has(self, parent: ScopeId<K, S>, step: Step<K>) -> Bool {
+inline fn Closed.has(self, parent: ScopeId<K, S>, step: Step<K>) -> Bool {
+  // This is asked for every scope that's entered, and most passes close nothing, so they're spared
+  // the lookups. There are never names without steps.
+  if @steps.is_empty() { return false }
   if step is :name(name) { return @names.has(name) }
   @steps.get(parent) is some(steps) and steps.has(step)
 }

@@ -3,7 +3,8 @@
 
 pub module
 
-part hold, closed, expiry, terms, proofs/visited, proofs/moves, proofs/close
+part open, hold, closed, expiry, terms
+part proofs/visited, proofs/entering, proofs/moves, proofs/close
 
 import ./tree { ScopeId, Tree, Visits }
 
@@ -34,16 +35,6 @@ pub fn path_text<K: Shown>(path: [Step<K>]) -> Text {
   })
 
   "/{names.join("/")}"
-}
-
-// A scope that the pass has entered, and hasn't left yet.
-type OpenScope<K: Key + Copy + Owned, S: Owned> {
-  id: ScopeId<K, S>,
-  children_entered: Size = 0,
-  next_nth: Size = 0,
-
-  // The steps to the children that have been counted.
-  entered: ProofOnly<List<Step<K>>> = proof_only([]),
 }
 
 // Keeps states of type S in nested scopes, whose keys and names have type K.
@@ -549,8 +540,6 @@ internal fn out_of_pass_numbers() -> never { panic("a map can't run more than 2^
 
 fn closed_too_soon() -> never { panic("a scope can't be closed until the pass has left it") }
 
-fn VisitedMap.current(self) -> edit OpenScope<K, S> { @open[@open.size - 1] }
-
 // This is apart from `state` for the proofs' sake, since that can't have claims.
 fn VisitedMap.set_state(edit self, take state: S) {
   proved require @is_in_pass()
@@ -559,78 +548,4 @@ fn VisitedMap.set_state(edit self, take state: S) {
   claim if (old self).state_at(@current_path()) is none { @keeps_scopes(old self) }
 
   @tree.set_state(@current().id, state)
-}
-
-// Returns false, and changes nothing, if this pass has already used the step. Passes run 3% more
-// instructions if this is left as a call.
-inline fn VisitedMap.enter_step(edit self, step: Step<K>) -> Bool {
-  proved require @is_in_pass() and if step is :nth(number) { number == @next_number() }
-
-  spec inner = (old self).current_path() + [step]
-
-  claim never panics
-  claim terminates
-  claim @keeps_scopes(old self)
-  claim @open.size == old @open.size + Int(result)
-  claim result
-    != if step is :name(name) { (old self).has_used(name) } else { (old self).was_used(inner) }
-  claim @pass == old @pass
-  claim if result { @current_path() == inner } else { identical(self, old self) }
-  claim if result and step is :name(name) {
-    @has_only_fetched(old self, name, inner, keeps_contents: false)
-  }
-
-  claim if result and step is not :name(_) {
-    @has_same_states(old self) and @has_only_visited(old self, inner)
-  }
-
-  proof count_is_small(@tree, @pass, @closed, @open[@open.size - 1])
-  prove (old self).was_closed(inner) == @closed.has_step(@current().id, step)
-  if not @closed.steps.is_empty() and @closed.has(@current().id, step) { return false }
-  prove not @closed.has_step(@current().id, step)
-  if step is :name(name) and @tree.named(name) is some(id) {
-    // The open scopes have all been visited, so this also stops a scope from moving into itself.
-    if @tree.visits(id).was_visited_in(@pass) { return false }
-    proof visited_are_outside(@tree, @pass, id)
-    @tree.move(id, @current().id)
-    proof open_scopes_survive_a_move(old @tree, @tree, @pass, @closed, @open, id)
-  }
-
-  spec moved = @tree
-  spec from = if step is :name(name) { (old self).place_of(name) else inner } else { inner }
-  prove is_carried(moved, old @tree, from, inner) by {
-    scopes_are_carried(moved, old @tree, from, inner)
-  }
-
-  child = @tree.child_or_insert(@current().id, step, guess: @current().children_entered)
-  visits = @tree.visits(child)
-  prove (visits.last_pass == @pass) == (old self).was_visited(inner)
-  if visits.was_visited_in(@pass) { return false }
-  proof children_are_unvisited(moved, @pass, child)
-  @tree.set_visits(child, visits.renewed(@pass))
-  proof only_one_child_is_visited(moved, @tree, @pass, @open[@open.size - 1].id, step, child)
-  if step is :nth(_) { @current().next_nth += 1 }
-  @current().children_entered += 1
-  @current().entered = proof_only(@current().entered + [step])
-  prove count_is_sound(@tree, @pass, @open[@open.size - 1])
-  prove every depth in 0..@open.size - 1 {
-    @open[depth].id != @open[@open.size - 1].id
-      and numbers_are_sound(@tree, @pass, @closed, @open[depth])
-  }
-
-  prove numbers_are_sound(@tree, @pass, @closed, @open[@open.size - 1])
-  prove every depth in 0..@open.size - 1 { count_is_sound(@tree, @pass, @open[depth]) }
-  prove closed_are_sound(@tree, @pass, @closed)
-  prove every other: Step<K> { not @closed.has_step(child, other) }
-  prove every other: Step<K> { not has_visited_child(@tree, @pass, child, other) }
-  prove @tree.has_same_states(moved)
-  prove every path: List<Step<K>> {
-    path == inner or visits_in(@tree, path) == visits_in(moved, path)
-  }
-
-  prove visits_in(@tree, inner)
-    == Visits { last_pass: @pass, grace: visits_in(old @tree, from)?.grace else 0 }
-  @open.push(OpenScope { id: child })
-  proof visit_is_sound(old @tree, moved, @tree, @pass, old @open, @open, @missed, child)
-  true
 }

@@ -300,67 +300,6 @@ internal proof fn spares_visited_and_skipped<K: Key + Copy + Owned, S: Owned>(
   }
 }
 
-// This is why a scope's counts can't overflow.
-proof fn count_is_small<K: Key + Copy + Owned, S: Owned>(
-  scopes: Tree<K, S>,
-  pass: Int,
-  closed: Closed<K, S>,
-  scope: OpenScope<K, S>,
-) {
-  require scopes.has(scope.id) and count_is_sound(scopes, pass, scope)
-  require numbers_are_sound(scopes, pass, closed, scope)
-
-  claim scope.children_entered <= scopes.children(scope.id).size
-  claim scope.next_nth <= 1 << 49
-
-  pigeonhole(scope.entered, step => step, scopes.children(scope.id).keys())
-  spec used = scope.entered + (closed.steps.get(scope.id)?.keys() else [])
-  spec numbers = used.map(step => if step is :nth(number) { Int(number) } else { -1 })
-  prove every number: Size {
-    if number < scope.next_nth { numbers.has(number) }
-  } by {
-    prove if number < scope.next_nth { used.has(:nth(number)) }
-  }
-
-  pigeonhole(range_list(0, scope.next_nth), number => number, numbers)
-}
-
-proof fn only_one_child_is_visited<K: Key + Copy + Owned, S: Owned>(
-  before: Tree<K, S>,
-  after: Tree<K, S>,
-  pass: Int,
-  parent: ScopeId<K, S>,
-  step: Step<K>,
-  child: ScopeId<K, S>,
-) {
-  require after.child_of(parent, step) == child and is_visited(after, pass, child)
-  require every id: ScopeId<K, S> { id == child or after.visits_of(id) == before.visits_of(id) }
-  require every id: ScopeId<K, S> {
-    every other: Step<K> {
-      (id == parent and other == step)
-        or (after.child_of(id, other) == before.child_of(id, other)
-          and after.child_of(id, other) != child)
-    }
-  }
-
-  claim every id: ScopeId<K, S> {
-    every other: Step<K> {
-      has_visited_child(after, pass, id, other)
-        == (has_visited_child(before, pass, id, other) or (id == parent and other == step))
-    }
-  }
-}
-
-proof fn children_are_unvisited<K: Key + Copy + Owned, S: Owned>(
-  scopes: Tree<K, S>,
-  pass: Int,
-  id: ScopeId<K, S>,
-) {
-  require visits_are_sound(scopes, pass) and not is_visited(scopes, pass, id)
-
-  claim every step: Step<K> { not has_visited_child(scopes, pass, id, step) }
-}
-
 proof fn outer_is_visited<K: Key + Copy + Owned, S: Owned>(
   scopes: Tree<K, S>,
   pass: Int,
@@ -445,43 +384,6 @@ proof fn visited_child_stays<K: Key + Copy + Owned, S: Owned>(
   }
 
   claim if has_visited_child(one, pass, id, step) { has_visited_child(other, pass, id, step) }
-}
-
-// `moved` is the tree after the move, if there was one, and before the visit to `child`.
-proof fn visit_is_sound<K: Key + Copy + Owned, S: Owned>(
-  before: Tree<K, S>,
-  moved: Tree<K, S>,
-  after: Tree<K, S>,
-  pass: Int,
-  open: [OpenScope<K, S>],
-  now_open: [OpenScope<K, S>],
-  missed: [ScopeId<K, S>],
-  child: ScopeId<K, S>,
-) {
-  require open.size > 0 and visits_are_sound(before, pass)
-  require now_open.size == open.size + 1 and now_open[open.size].id == child
-  require every depth in 0..open.size { now_open[depth].id == open[depth].id }
-  require missed_scopes_are_sound(before, pass, open, missed)
-  require moved.has_every_scope(before) and after.has_every_scope(moved)
-  require not is_visited(before, pass, child) and is_visited(after, pass, child)
-  require if before.has(child) and before.step_of(child) is not some(:name(_)) {
-    after.parent_of(child) == before.parent_of(child)
-  }
-
-  require every id: ScopeId<K, S> {
-    id == child
-      or (after.visits_of(id) == before.visits_of(id)
-        and after.parent_of(id) == before.parent_of(id))
-  }
-
-  require every id: ScopeId<K, S> {
-    if is_visited(before, pass, id) { after.path_of(id) == before.path_of(id) }
-  }
-
-  claim scopes_are_kept(after, before, pass)
-  claim missed_scopes_are_sound(after, pass, now_open, missed)
-
-  prove every id: ScopeId<K, S> { is_open(now_open, id) == (is_open(open, id) or id == child) }
 }
 
 spec fn visits_in<K: Key + Copy + Owned, S: Owned>(scopes: Tree<K, S>, path: [Step<K>]) -> Visits? {
