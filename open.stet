@@ -18,6 +18,31 @@ inline fn OpenScope.count_child(edit self, step: Step<K>) {
   @entered = proof_only(@entered + [step])
 }
 
+// Takes a visited scope that's about to be closed out of its parent's count, if the parent is open.
+// If it were still counted, that would hide a sibling that the pass misses.
+inline fn uncount_child<K: Key + Copy + Owned, S: Owned>(
+  edit open: List<OpenScope<K, S>>,
+  scopes: Tree<K, S>,
+  pass: Int,
+  child: ScopeId<K, S>,
+  path: [Step<K>],
+) {
+  proved require scopes.locate(path) == child and is_visited(scopes, pass, child)
+  proved require open_scopes_are_sound(scopes, pass, open)
+  proved require every scope in open { count_is_sound(scopes, pass, scope) }
+
+  claim never panics
+  claim has_uncounted(open, old open, scopes, child)
+
+  if edit open.get(path.size - 1) is some(parent) and scopes.link(child)?.parent == parent.id {
+    spec at = parent.entered.find(path[path.size - 1]) else 0
+    prove parent.entered.has(path[path.size - 1])
+    proof distinct_without(parent.entered, at, step => step)
+    parent.children_entered -= 1
+    parent.entered = proof_only(parent.entered.without(at))
+  }
+}
+
 fn VisitedMap.current(self) -> edit OpenScope<K, S> { @open[@open.size - 1] }
 
 // Returns false, and changes nothing, if this pass has already used the step. Passes run 3% more

@@ -500,15 +500,7 @@ pub fn VisitedMap.close(edit self, path: [Step<K>]) -> List<Lapsed<K, S>> {
   if @open.get(path.size)?.id == id { closed_too_soon() }
   if @is_in_pass() and @tree.visits(id).was_visited_in(@pass) {
     @closed.note(@tree, @pass, id)
-
-    // If the scope were still counted, that would hide a sibling that the pass misses.
-    if edit @open.get(path.size - 1) is some(parent) and @tree.link(id)?.parent == parent.id {
-      spec at = parent.entered.find(path[path.size - 1]) else 0
-      prove parent.entered.has(path[path.size - 1])
-      proof distinct_without(parent.entered, at, step => step)
-      parent.children_entered -= 1
-      parent.entered = proof_only(parent.entered.without(at))
-    }
+    uncount_child(edit @open, @tree, @pass, id, path)
   }
 
   @tree.remove(id, edit closed)

@@ -47,6 +47,25 @@ spec fn Closed.has_noted(
     }
 }
 
+// The same scopes are open, and they count the children that they did, apart from `child`.
+spec fn has_uncounted<K: Key + Copy + Owned, S: Owned>(
+  open: [OpenScope<K, S>],
+  before: [OpenScope<K, S>],
+  scopes: Tree<K, S>,
+  child: ScopeId<K, S>,
+) -> Bool {
+  open.size == before.size and every depth in 0..open.size {
+    open[depth].id == before[depth].id
+      and open[depth].next_nth == before[depth].next_nth
+      and open[depth].entered.size == open[depth].children_entered
+      and open[depth].entered.all_distinct(step => step)
+      and every step: Step<K> {
+        open[depth].entered.has(step)
+          == (before[depth].entered.has(step) and scopes.child_of(open[depth].id, step) != child)
+      }
+  }
+}
+
 // `after` is `before` without the scopes that were inside `top`, though the root always stays.
 spec fn is_cut<K: Key + Copy + Owned, S: Owned>(
   after: Tree<K, S>,
@@ -132,16 +151,7 @@ proof fn close_is_sound<K: Key + Copy + Owned, S: Owned>(
     identical(closed, map.closed)
   }
 
-  require open.size == map.open.size and every depth in 0..open.size {
-    open[depth].id == map.open[depth].id
-      and open[depth].next_nth == map.open[depth].next_nth
-      and open[depth].entered.size == open[depth].children_entered
-      and open[depth].entered.all_distinct(step => step)
-      and every step: Step<K> {
-        open[depth].entered.has(step)
-          == (map.open[depth].entered.has(step) and map.tree.child_of(open[depth].id, step) != top)
-      }
-  }
+  require has_uncounted(open, map.open, map.tree, top)
 
   claim visits_are_sound(scopes, pass) and misses_are_sound(scopes, pass)
   claim open_scopes_are_sound(scopes, pass, open)
