@@ -1,10 +1,6 @@
 // The calls that run a body, and what happens when that fails.
 
-import visited { VisitedMap }
-import ./paths { describe, find, finish, leave_all, make, steps }
-
-type Counts = VisitedMap<Text, Int>
-data GaveUp {}
+import ./helpers { Counts, GaveUp, describe, find, finish, leave_all, make, steps }
 
 test "a failed row without a key keeps its contents and its place in the order" {
   var map = Counts.new()

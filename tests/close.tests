@@ -1,24 +1,18 @@
 // Closing a scope without waiting for it to lapse.
 
 import sim
-import tasks
 import visited { DuplicateKey, Lapsed, VisitedMap, path_text }
-import ./paths { describe, find, finish, go, leave_all, make, pass, place_of, steps }
-
-type Docs = VisitedMap<Text, Int>
-
-fn close(edit map: Docs, path: Str) -> Text { describe(map.close(steps(path))) }
-
-// Enters the scopes on a path, and returns to the current one.
-fn visit(edit map: Docs, path: Str) {
-  go(edit map, path)
-  for _ in steps(path) { map.leave() }
+import ./helpers {
+  Counts, Texture, describe, find, finish, go, leave_all, make, panics, pass, place_of, steps,
+  visit,
 }
+
+fn close(edit map: Counts, path: Str) -> Text { describe(map.close(steps(path))) }
 
 // Returns a map that has /docs/a = 1 with a grace of 100, /docs/a/scroll = 40, /docs/a/@find = 5
 // and /docs/b = 2.
-fn two_docs() -> Docs {
-  var map = Docs.new()
+fn two_docs() -> Counts {
+  var map = Counts.new()
   map.begin_pass()
   make(edit map, "docs/a", 1)
   map.set_grace(100)
@@ -78,28 +72,32 @@ test "abandoning the pass doesn't undo a close" {
   expect describe(map.clear()) == all_of_a
 }
 
-// Returns none if the close panics.
-fn close_inside_a(path: Str) -> Text? {
-  tasks.isolated(() => {
-    var map = two_docs()
-    map.begin_pass()
-    go(edit map, "docs/a")
-    close(edit map, path)
-  }) catch tasks.StopReport(_) {
-    return none
-  }
+// Returns those documents, in a pass that has entered /docs/a.
+fn editing_a() -> Counts {
+  var map = two_docs()
+  map.begin_pass()
+  go(edit map, "docs/a")
+  map
 }
 
-test "closing a scope that's still open panics, but one inside it or beside it can be closed" {
-  sim.allow_panics(3)
-  for path in ["/docs/a", "/docs", "/"] { expect close_inside_a(path) is none }
-  expect close_inside_a("/docs/a/scroll") == "/docs/a/scroll=40"
-  expect close_inside_a("/docs/b") == "/docs/b=2"
-  expect close_inside_a("/a") == ""
+test "closing a scope that's still open panics" {
+  sim.allow_panics(1)
+  path = each("/docs/a", "/docs", "/")
+  expect panics((edit map) => {
+    map = editing_a()
+    _ = close(edit map, path)
+  })
+}
+
+test "a scope can be closed inside an open one, or beside it" {
+  (path, closed) =
+    each(("/docs/a/scroll", "/docs/a/scroll=40"), ("/docs/b", "/docs/b=2"), ("/a", ""))
+  var map = editing_a()
+  expect close(edit map, path) == closed
 }
 
 test "closing a scope without a key doesn't renumber its siblings" {
-  var map = Docs.new()
+  var map = Counts.new()
   map.begin_pass()
   for state in 10..=12 {
     make(edit map, "#0", state)
@@ -119,7 +117,7 @@ test "closing a scope without a key doesn't renumber its siblings" {
 }
 
 test "a pass goes on numbering after it closes a scope without a key" {
-  var map = Docs.new()
+  var map = Counts.new()
   map.begin_pass()
   map.skip_next()
   expect close(edit map, "/#0") == ""
@@ -234,7 +232,7 @@ test "a key or a name that the pass hasn't used starts afresh in the pass that c
 }
 
 test "a key that looks like a path is a single step" {
-  var map = Docs.new()
+  var map = Counts.new()
   map.begin_pass()
   map.scope("a/b", (edit inner) => { _ = inner.state(() => 1) })
   make(edit map, "a/b", 2)
@@ -246,7 +244,7 @@ test "a key that looks like a path is a single step" {
 }
 
 test "closing a scope that's absent within its grace frees the names inside it" {
-  var map = Docs.new()
+  var map = Counts.new()
   map.begin_pass()
   make(edit map, "a", 1)
   map.set_grace(5)
@@ -262,8 +260,6 @@ test "closing a scope that's absent within its grace frees the names inside it" 
   expect finish(edit map) == ""
   expect pass(edit map, []) == "/@n=9"
 }
-
-unique type Texture { id: Int }
 
 test "a state that can't be copied comes back from a close, in a body too" {
   var map = VisitedMap<Text, Texture>.new()

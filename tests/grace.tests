@@ -1,9 +1,6 @@
 // Grace periods, and what an abandoned pass does to them.
 
-import visited { VisitedMap }
-import ./paths { finish, make, pass, steps }
-
-type Counts = VisitedMap<Text, Int>
+import ./helpers { Counts, finish, make, pass, steps }
 
 // Returns a map that has just /a = 1, with this grace.
 fn lone_entry(grace: Int) -> Counts {

@@ -1,13 +1,13 @@
-// Scopes that are entered by name, and move. In these paths, "@doc" is a name and "left" is a key.
+// Scopes that are entered by name, and move.
 
 import visited { DuplicateKey, VisitedMap, path_text }
-import ./paths { find, finish, go, leave_all, make, pass, place_of, steps }
-
-type Docks = VisitedMap<Text, Int>
+import ./helpers {
+  Counts, GaveUp, Texture, find, finish, go, leave_all, make, pass, place_of, steps, visit,
+}
 
 // Returns a map that has /left = 7, /left/@doc = 1, /left/@doc/scroll = 40 and an empty /right.
-fn docked_left() -> Docks {
-  var map = Docks.new()
+fn docked_left() -> Counts {
+  var map = Counts.new()
   map.begin_pass()
   make(edit map, "left", 7)
   make(edit map, "@doc", 1)
@@ -19,23 +19,18 @@ fn docked_left() -> Docks {
 }
 
 // Enters the tab and its scroll position in this dock, and goes back to the root.
-fn show_doc(edit map: Docks, dock: Str) {
+fn show_doc(edit map: Counts, dock: Str) {
   expect find(edit map, "{dock}/@doc") == 1 and find(edit map, "scroll") == 40
   leave_all(edit map)
-}
-
-fn show_empty(edit map: Docks, dock: Str) {
-  map.enter(dock)
-  map.leave()
 }
 
 test "a dragged tab takes its states along, whichever dock comes first" {
   is_left_first = each(true, false)
   var map = docked_left()
   map.begin_pass()
-  if is_left_first { show_empty(edit map, "left") }
+  if is_left_first { visit(edit map, "left") }
   show_doc(edit map, "right")
-  if not is_left_first { show_empty(edit map, "left") }
+  if not is_left_first { visit(edit map, "left") }
   expect finish(edit map) == ""
   expect map.get(steps("/right/@doc/scroll")) == 40 and map.get(steps("/left/@doc/scroll")) is none
   expect place_of(map, "doc") == "/right/@doc"
@@ -59,7 +54,7 @@ test "a tab moves out of a skipped dock, and back" {
 
   map.begin_pass()
   show_doc(edit map, "left")
-  show_empty(edit map, "right")
+  visit(edit map, "right")
   expect finish(edit map) == ""
 }
 
@@ -84,7 +79,7 @@ test "a name that's used twice anywhere is reported, and nothing moves" {
 }
 
 test "the inner of two named scopes can become the outer" {
-  var map = Docks.new()
+  var map = Counts.new()
   map.begin_pass()
   make(edit map, "@a", 1)
   make(edit map, "@b", 2)
@@ -100,7 +95,7 @@ test "the inner of two named scopes can become the outer" {
 }
 
 test "grace, and the misses that have been used up, travel with a scope" {
-  var map = Docks.new()
+  var map = Counts.new()
   map.begin_pass()
   make(edit map, "left/@doc", 1)
   map.set_grace(2)
@@ -130,7 +125,7 @@ test "a move stays when its pass is abandoned" {
 
   map.begin_pass()
   show_doc(edit map, "left")
-  show_empty(edit map, "right")
+  visit(edit map, "right")
   expect finish(edit map) == ""
 }
 
@@ -164,8 +159,6 @@ test "named scopes aren't counted among siblings without keys" {
   expect map.path() == [:nth(0)]
 }
 
-data GaveUp {}
-
 test "a named scope whose body fails has still moved, and keeps its contents" {
   var map = docked_left()
   map.begin_pass()
@@ -178,13 +171,13 @@ test "a named scope whose body fails has still moved, and keeps its contents" {
 test "a body that fails before it fetches a named scope doesn't save it" {
   var map = docked_left()
   map.begin_pass()
-  show_empty(edit map, "left")
+  visit(edit map, "left")
   expect map.scope("right", _ => fail GaveUp {}) fails GaveUp {}
   expect finish(edit map) == "/left/@doc/scroll=40 /left/@doc=1"
 }
 
 test "a name that's carried along in a skipped scope can still be used in that pass" {
-  var map = Docks.new()
+  var map = Counts.new()
   map.begin_pass()
   make(edit map, "left/@group/@doc", 1)
   expect finish(edit map) == ""
@@ -194,8 +187,6 @@ test "a name that's carried along in a skipped scope can still be used in that p
   expect place_of(map, "doc") == "/@group/@doc" and find(edit map, "right/@doc") == 1
   expect finish(edit map) == ""
 }
-
-unique type Texture { id: Int }
 
 test "a state that can't be copied moves too" {
   var map = VisitedMap<Text, Texture>.new(), made = 0

@@ -1,8 +1,16 @@
-// Helpers that take paths as text. In these, "@doc" is a name, "#0" a number and "left" a key.
+// What the tests in this folder share. Paths are written as text, in which "@doc" is a name, "#0" a
+// number and "left" a key.
 
+import tasks
 import visited { Lapsed, Step, VisitedMap, path_text }
 
-type Views = VisitedMap<Text, Int>
+pub type Counts = VisitedMap<Text, Int>
+
+// A state that can't be copied.
+pub unique data Texture { id: Int }
+
+// A failure of the caller's own.
+pub data GaveUp {}
 
 pub fn steps(path: Str) -> List<Step<Text>> {
   path.split('/').filter(word => not word.is_empty()).map(step_from)
@@ -15,7 +23,7 @@ fn step_from(word: Str) -> Step<Text> {
 }
 
 // Enters each scope on a path, starting from the current one.
-pub fn go(edit map: Views, path: Str) {
+pub fn go(edit map: Counts, path: Str) {
   for step in steps(path) {
     match step {
       :key(key) => map.enter(key)
@@ -25,19 +33,25 @@ pub fn go(edit map: Views, path: Str) {
   }
 }
 
+// Enters the scopes on a path, and returns to the current one.
+pub fn visit(edit map: Counts, path: Str) {
+  go(edit map, path)
+  for _ in steps(path) { map.leave() }
+}
+
 // Goes on along the path, and gives its last scope a state.
-pub fn make(edit map: Views, path: Str, state: Int) {
+pub fn make(edit map: Counts, path: Str, state: Int) {
   go(edit map, path)
   expect map.state(() => state) == state
 }
 
 // Goes on along the path, and returns the state that's there already, or else -1.
-pub fn find(edit map: Views, path: Str) -> Int {
+pub fn find(edit map: Counts, path: Str) -> Int {
   go(edit map, path)
   map.state(() => -1)
 }
 
-pub fn leave_all(edit map: Views) {
+pub fn leave_all(edit map: Counts) {
   for _ in map.path() { map.leave() }
 }
 
@@ -47,13 +61,13 @@ pub fn describe(entries: [Lapsed<Text, Int>]) -> Text {
 }
 
 // Ends the pass, and describes what lapsed.
-pub fn finish(edit map: Views) -> Text {
+pub fn finish(edit map: Counts) -> Text {
   leave_all(edit map)
   describe(map.end_pass())
 }
 
 // Runs a pass that only enters these paths, each from the root.
-pub fn pass(edit map: Views, paths: [Str]) -> Text {
+pub fn pass(edit map: Counts, paths: [Str]) -> Text {
   map.begin_pass()
   for path in paths {
     go(edit map, path)
@@ -63,4 +77,16 @@ pub fn pass(edit map: Views, paths: [Str]) -> Text {
   finish(edit map)
 }
 
-pub fn place_of(map: Views, name: Str) -> Text? { path_text(try map.path_of_name(name)) }
+pub fn place_of(map: Counts, name: Str) -> Text? { path_text(try map.path_of_name(name)) }
+
+// Returns true if the calls panic. They're given a new map.
+pub fn panics(calls: pure fn(edit Counts)) -> Bool {
+  tasks.isolated(() => {
+    var map = Counts.new()
+    calls(edit map)
+  }) catch tasks.StopReport(_) {
+    return true
+  }
+
+  false
+}
