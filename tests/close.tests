@@ -21,6 +21,7 @@ fn two_docs() -> Counts {
   make(edit map, "@find", 5)
   for _ in 0..2 { map.leave() }
   make(edit map, "b", 2)
+  leave_all(edit map)
   expect finish(edit map) == ""
   map
 }
@@ -42,6 +43,7 @@ test "a closed scope starts afresh, with no state and no grace" {
   make(edit map, "docs/a", 9)
   map.leave()
   go(edit map, "b")
+  leave_all(edit map)
   expect finish(edit map) == ""
   expect pass(edit map, ["docs/b"]) == "/docs/a=9"
 }
@@ -61,6 +63,7 @@ test "a scope can be closed by the pass that has just drawn it" {
   visit(edit map, "b")
   expect close(edit map, "/docs/b") == "/docs/b=2"
   map.skip("a")
+  leave_all(edit map)
   expect finish(edit map) == "" and map.get(steps("/docs/b")) is none
 }
 
@@ -155,6 +158,7 @@ test "closing a visited scope doesn't hide a sibling that the pass misses" {
   map.skip("a")
   if is_from_inside_a_sibling { map.enter("c") }
   expect close(edit map, "/docs/a") == all_of_a
+  leave_all(edit map)
   expect finish(edit map) == "/docs/b=2"
 }
 
@@ -166,6 +170,7 @@ test "a scope that's closed after the pass has missed it isn't handed back again
 
   // A new scope may take the closed one's memory.
   make(edit map, "other", 3)
+  leave_all(edit map)
   expect finish(edit map) == "" and map.get(steps("/other")) == 3
 }
 
@@ -194,7 +199,13 @@ test "a key that the pass has used is still reported once its scope is closed" {
 
   // It's only used up as a key, in that scope, and for that pass.
   visit(edit map, "@b/b")
-  if is_abandoned { map.abandon_pass() } else { expect finish(edit map) == "" }
+  if is_abandoned {
+    map.abandon_pass()
+  } else {
+    leave_all(edit map)
+    expect finish(edit map) == ""
+  }
+
   map.begin_pass()
   make(edit map, "docs/b", 9)
 }
@@ -211,7 +222,13 @@ test "a name that the pass has used is still reported once its scope is closed" 
   expect map.skip_named("find") fails DuplicateKey { .. }
   expect map.path_of_name("find") is none
 
-  if is_abandoned { map.abandon_pass() } else { _ = finish(edit map) }
+  if is_abandoned {
+    map.abandon_pass()
+  } else {
+    leave_all(edit map)
+    _ = finish(edit map)
+  }
+
   map.begin_pass()
   make(edit map, "@find", 9)
 }
@@ -228,6 +245,7 @@ test "a key or a name that the pass hasn't used starts afresh in the pass that c
   map.skip("a")
   expect close(edit map, "/docs/a") == all_of_a
   make(edit map, "@find", 9)
+  leave_all(edit map)
   expect finish(edit map) == ""
 }
 

@@ -22,15 +22,18 @@ fn step_from(word: Str) -> Step<Text> {
   :key(word)
 }
 
+// A number only stands for the next scope without a key, whichever that is.
+fn enter_step(edit map: Counts, step: Step<Text>) {
+  match step {
+    :key(key) => map.enter(key)
+    :name(name) => map.enter_named(name)
+    :nth(_) => map.enter_next()
+  }
+}
+
 // Enters each scope on a path, starting from the current one.
 pub fn go(edit map: Counts, path: Str) {
-  for step in steps(path) {
-    match step {
-      :key(key) => map.enter(key)
-      :name(name) => map.enter_named(name)
-      :nth(_) => map.enter_next()
-    }
-  }
+  for step in steps(path) { enter_step(edit map, step) }
 }
 
 // Enters the scopes on a path, and returns to the current one.
@@ -60,20 +63,22 @@ pub fn describe(entries: [Lapsed<Text, Int>]) -> Text {
   entries.map(entry => "{path_text(entry.path)}={entry.state}").join(" ")
 }
 
-// Ends the pass, and describes what lapsed.
-pub fn finish(edit map: Counts) -> Text {
-  leave_all(edit map)
-  describe(map.end_pass())
-}
+// Ends the pass, and describes what lapsed. This doesn't leave any scopes, so a call that wrongly
+// left one open makes it panic.
+pub fn finish(edit map: Counts) -> Text { describe(map.end_pass()) }
 
-// Runs a pass that only enters these paths, each from the root.
-pub fn pass(edit map: Counts, paths: [Str]) -> Text {
+// Runs a pass that goes to each of these paths and counts the visit in its state, and describes
+// what lapsed. It stays in the scopes on the way to the next path, so ["a", "a/x"] enters `a` once.
+pub fn pass(edit map: Counts, paths: [Str], is_counting: Bool = true) -> Text {
   map.begin_pass()
   for path in paths {
-    go(edit map, path)
-    leave_all(edit map)
+    target = steps(path)
+    while map.path()[..] != target[..target.size - 1].first_items(map.path().size) { map.leave() }
+    for step in target[map.path().size..] { enter_step(edit map, step) }
+    if is_counting { map.state(() => 0) += 1 }
   }
 
+  leave_all(edit map)
   finish(edit map)
 }
 

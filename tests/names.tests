@@ -14,6 +14,7 @@ fn docked_left() -> Counts {
   make(edit map, "scroll", 40)
   leave_all(edit map)
   go(edit map, "right")
+  leave_all(edit map)
   expect finish(edit map) == ""
   map
 }
@@ -41,6 +42,7 @@ test "a tab that's skipped in a new dock outlives its old one" {
   map.begin_pass()
   map.enter("right")
   map.skip_named("doc")
+  leave_all(edit map)
   expect finish(edit map) == "/left=7"
   expect map.get(steps("/right/@doc/scroll")) == 40
 }
@@ -74,6 +76,7 @@ test "a name that's used twice anywhere is reported, and nothing moves" {
   expect map.skip_named("doc") fails refusal
   expect map.named_scope("doc", _ => panic("this body isn't run")) fails refusal
   expect map.path() == steps("/right")
+  leave_all(edit map)
   expect finish(edit map) == ""
   expect place_of(map, "doc") == "/left/@doc" and map.get(steps("/left/doc")) == 9
 }
@@ -86,10 +89,12 @@ test "the inner of two named scopes can become the outer" {
   make(edit map, "x", 3)
   for _ in 0..2 { map.leave() }
   make(edit map, "y", 4)
+  leave_all(edit map)
   expect finish(edit map) == ""
 
   map.begin_pass()
   expect find(edit map, "@b") == 2 and find(edit map, "@a") == 1 and find(edit map, "y") == 4
+  leave_all(edit map)
   expect finish(edit map) == "/@b/x=3"
   expect pass(edit map, []) == "/@b/@a/y=4 /@b/@a=1 /@b=2"
 }
@@ -101,15 +106,17 @@ test "grace, and the misses that have been used up, travel with a scope" {
   map.set_grace(2)
   make(edit map, "tip", 5)
   map.set_grace(1)
+  leave_all(edit map)
   expect finish(edit map) == ""
-  expect pass(edit map, ["left/@doc"]) == ""
-  for _ in 3..=4 { expect pass(edit map, ["left"]) == "" }
+  expect pass(edit map, ["left/@doc"], is_counting: false) == ""
+  for _ in 3..=4 { expect pass(edit map, ["left"], is_counting: false) == "" }
 
   map.begin_pass()
   expect find(edit map, "right/@doc") == 1
+  leave_all(edit map)
   expect finish(edit map) == "/right/@doc/tip=5"
-  for _ in 6..=7 { expect pass(edit map, ["right"]) == "" }
-  expect pass(edit map, ["right"]) == "/right/@doc=1"
+  for _ in 6..=7 { expect pass(edit map, ["right"], is_counting: false) == "" }
+  expect pass(edit map, ["right"], is_counting: false) == "/right/@doc=1"
   expect map.path_of_name("doc") is none
 
   map.begin_pass()
@@ -136,6 +143,7 @@ test "a move shows at once, and asking where a name is doesn't keep it alive" {
   go(edit map, "right/@doc")
   expect place_of(map, "doc") == "/right/@doc" and map.get(steps("/left/@doc")) is none
   expect map.get(steps("/right/@doc/scroll")) == 40
+  leave_all(edit map)
   expect finish(edit map) == "/right/@doc/scroll=40 /left=7"
 
   map.begin_pass()
@@ -165,6 +173,7 @@ test "a named scope whose body fails has still moved, and keeps its contents" {
   map.enter("right")
   expect map.named_scope("doc", _ => fail GaveUp {}) fails GaveUp {}
   expect map.path() == steps("/right")
+  leave_all(edit map)
   expect finish(edit map) == "/left=7" and map.get(steps("/right/@doc/scroll")) == 40
 }
 
@@ -180,11 +189,13 @@ test "a name that's carried along in a skipped scope can still be used in that p
   var map = Counts.new()
   map.begin_pass()
   make(edit map, "left/@group/@doc", 1)
+  leave_all(edit map)
   expect finish(edit map) == ""
 
   map.begin_pass()
   map.skip_named("group")
   expect place_of(map, "doc") == "/@group/@doc" and find(edit map, "right/@doc") == 1
+  leave_all(edit map)
   expect finish(edit map) == ""
 }
 
