@@ -1,61 +1,28 @@
 import sim
-import tasks
-
-type Counts = VisitedMap<Text, Int>
-
-// Enters a scope, and counts the visit in its state.
-fn enter_and_count(edit map: Counts, key: Str) {
-  map.enter(key)
-  map.state(() => 0) += 1
-}
-
-fn count_each(edit map: Counts, keys: [Str]) {
-  for key in keys {
-    enter_and_count(edit map, key)
-    map.leave()
-  }
-}
-
-// Ends the pass, and describes what lapsed, as in "/a/b=1 /a=2".
-fn finish(edit map: Counts) -> Text {
-  map.end_pass().map(entry => "{path_text(entry.path)}={entry.state}").join(" ")
-}
-
-fn flat_pass(edit map: Counts, keys: [Str]) -> Text {
-  map.begin_pass()
-  count_each(edit map, keys)
-  finish(edit map)
-}
-
-// Visits `outer`, and each of the keys inside it.
-fn nested_pass(edit map: Counts, outer: Str, keys: [Str]) -> Text {
-  map.begin_pass()
-  enter_and_count(edit map, outer)
-  count_each(edit map, keys)
-  map.leave()
-  finish(edit map)
+import ./tests/helpers {
+  Counts, GaveUp, Texture, count_each, enter_and_count, finish, panics, pass,
 }
 
 test "an entry keeps its state when its siblings are reordered, added and dropped" {
   var map = Counts.new()
-  expect flat_pass(edit map, ["a", "b"]) == ""
-  expect flat_pass(edit map, ["c", "b", "a"]) == ""
-  expect flat_pass(edit map, ["a", "c"]) == "/b=2"
+  expect pass(edit map, ["a", "b"]) == ""
+  expect pass(edit map, ["c", "b", "a"]) == ""
+  expect pass(edit map, ["a", "c"]) == "/b=2"
   expect map.get([:key("a")]) == 3 and map.get([:key("c")]) == 2
 }
 
 test "a lapsed entry is handed back once, and starts afresh if its key returns" {
   var map = Counts.new()
-  _ = flat_pass(edit map, ["a"])
-  expect flat_pass(edit map, []) == "/a=1" and map.get([:key("a")]) is none
-  expect flat_pass(edit map, []) == ""
-  expect flat_pass(edit map, ["a"]) == "" and map.get([:key("a")]) == 1
+  _ = pass(edit map, ["a"])
+  expect pass(edit map, []) == "/a=1" and map.get([:key("a")]) is none
+  expect pass(edit map, []) == ""
+  expect pass(edit map, ["a"]) == "" and map.get([:key("a")]) == 1
 }
 
 test "children are handed back before their parent" {
   var map = Counts.new()
-  _ = nested_pass(edit map, "a", ["x", "y"])
-  expect nested_pass(edit map, "b", ["x"]) == "/a/y=1 /a/x=1 /a=1"
+  _ = pass(edit map, ["a", "a/x", "a/y"])
+  expect pass(edit map, ["b", "b/x"]) == "/a/y=1 /a/x=1 /a=1"
 }
 
 test "a scope that has no state isn't handed back, but its contents are" {
@@ -65,7 +32,7 @@ test "a scope that has no state isn't handed back, but its contents are" {
   count_each(edit map, ["x"])
   map.leave()
   _ = map.end_pass()
-  expect flat_pass(edit map, []) == "/group/x=1"
+  expect pass(edit map, []) == "/group/x=1"
 }
 
 test "a key that's used twice in one scope is reported, and the pass can go on" {
@@ -87,7 +54,7 @@ expect path_text<Text>([:key("right"), :name("doc"), :key("scroll")]) == "/right
 
 test "get can edit a state, and doesn't keep it alive" {
   var map = Counts.new()
-  _ = flat_pass(edit map, ["a"])
+  _ = pass(edit map, ["a"])
   map.begin_pass()
   if edit map.get([:key("a")]) is some(count) { count = 40 }
   expect finish(edit map) == "/a=40"
@@ -100,34 +67,18 @@ test "a scope's state is only made once" {
   expect map.state(() => 2) == 11
 }
 
-data NoRoom {}
-
 test "if a state can't be made, the scope stays open and has none" {
   var map = Counts.new()
   map.begin_pass()
   map.enter("a")
-  expect map.state(() => fail NoRoom {}) fails NoRoom {}
+  expect map.state(() => fail GaveUp {}) fails GaveUp {}
   expect map.get([:key("a")]) is none and map.state(() => 5) == 5
-}
-
-fn count_next(edit map: Counts) {
-  map.enter_next()
-  map.state(() => 0) += 1
-  map.leave()
 }
 
 test "scopes without keys are matched by their order, which keyed siblings don't disturb" {
   var map = Counts.new()
-  map.begin_pass()
-  for _ in 0..3 { count_next(edit map) }
-  expect finish(edit map) == ""
-
-  map.begin_pass()
-  count_each(edit map, ["banner"])
-  count_next(edit map)
-  count_each(edit map, ["notice"])
-  count_next(edit map)
-  expect finish(edit map) == "/#2=1"
+  expect pass(edit map, ["#0", "#1", "#2"]) == ""
+  expect pass(edit map, ["banner", "#0", "notice", "#1"]) == "/#2=1"
   expect map.get([:nth(0)]) == 2 and map.get([:nth(1)]) == 2
 }
 
@@ -143,7 +94,7 @@ test "each scope numbers its own children, and a number isn't mistaken for a key
 
 test "a skipped scope keeps its contents for as long as it's skipped" {
   var map = Counts.new()
-  _ = nested_pass(edit map, "a", ["x", "y"])
+  _ = pass(edit map, ["a", "a/x", "a/y"])
   for _ in 0..3 {
     map.begin_pass()
     map.skip("a")
@@ -151,7 +102,7 @@ test "a skipped scope keeps its contents for as long as it's skipped" {
     expect finish(edit map) == ""
   }
 
-  expect nested_pass(edit map, "a", ["x"]) == "/a/y=1"
+  expect pass(edit map, ["a", "a/x"]) == "/a/y=1"
   expect map.get([:key("a"), :key("x")]) == 2
 }
 
@@ -161,19 +112,19 @@ test "skipping a scope without a key holds its place in the order" {
   map.enter_next()
   count_each(edit map, ["x"])
   map.leave()
-  count_next(edit map)
+  count_each(edit map, ["#1"])
   _ = map.end_pass()
 
   map.begin_pass()
   map.skip_next()
-  count_next(edit map)
+  count_each(edit map, ["#1"])
   expect finish(edit map) == ""
   expect map.get([:nth(0), :key("x")]) == 1 and map.get([:nth(1)]) == 2
 }
 
 test "keeping a scope's contents doesn't cover the children that the pass goes into" {
   var map = Counts.new()
-  _ = nested_pass(edit map, "a", ["x"])
+  _ = pass(edit map, ["a", "a/x"])
 
   map.begin_pass()
   map.keep_contents()
@@ -205,15 +156,15 @@ fn with_grace(outer: Int, inner: Int) -> Counts {
 test "a scope and its contents survive exactly as many missed passes as its grace" {
   grace = each(0..4)
   var map = with_grace(grace, 0)
-  for _ in 0..grace { expect flat_pass(edit map, []) == "" }
-  expect flat_pass(edit map, []) == "/a/x=1 /a=1"
+  for _ in 0..grace { expect pass(edit map, []) == "" }
+  expect pass(edit map, []) == "/a/x=1 /a=1"
 }
 
 test "a visit starts the grace period again" {
   var map = with_grace(1, 0)
   for _ in 0..3 {
-    expect flat_pass(edit map, []) == ""
-    expect nested_pass(edit map, "a", ["x"]) == ""
+    expect pass(edit map, []) == ""
+    expect pass(edit map, ["a", "a/x"]) == ""
   }
 
   expect map.get([:key("a"), :key("x")]) == 4
@@ -221,27 +172,27 @@ test "a visit starts the grace period again" {
 
 test "a scope's grace isn't used up while its parent is skipped or absent" {
   var map = with_grace(1, 1)
-  expect flat_pass(edit map, []) == ""
+  expect pass(edit map, []) == ""
   map.begin_pass()
   map.skip("a")
   expect finish(edit map) == ""
-  expect nested_pass(edit map, "a", []) == ""
-  expect nested_pass(edit map, "a", []) == "/a/x=1"
+  expect pass(edit map, ["a"]) == ""
+  expect pass(edit map, ["a"]) == "/a/x=1"
 }
 
 test "a scope lapses with its parent, whatever its own grace" {
   var map = with_grace(0, 5)
-  expect flat_pass(edit map, []) == "/a/x=1 /a=1"
+  expect pass(edit map, []) == "/a/x=1 /a=1"
 }
 
 test "the largest grace doesn't overflow" {
   var map = with_grace(Int.max_value(), 0)
-  for _ in 0..3 { expect flat_pass(edit map, []) == "" }
+  for _ in 0..3 { expect pass(edit map, []) == "" }
 }
 
 test "an abandoned pass expires nothing, even in the scopes that it had finished" {
   var map = Counts.new()
-  _ = nested_pass(edit map, "a", ["x"])
+  _ = pass(edit map, ["a", "a/x"])
   map.begin_pass()
   count_each(edit map, ["a"])
   map.enter("b")
@@ -260,8 +211,8 @@ test "an abandoned pass uses up no grace" {
     map.abandon_pass()
   }
 
-  expect flat_pass(edit map, []) == ""
-  expect flat_pass(edit map, []) == "/a/x=1 /a=1"
+  expect pass(edit map, []) == ""
+  expect pass(edit map, []) == "/a/x=1 /a=1"
 }
 
 test "a state that an abandoned pass made is handed back later" {
@@ -269,7 +220,7 @@ test "a state that an abandoned pass made is handed back later" {
   map.begin_pass()
   enter_and_count(edit map, "a")
   map.abandon_pass()
-  expect flat_pass(edit map, []) == "/a=1"
+  expect pass(edit map, []) == "/a=1"
 }
 
 test "the root's state never lapses, and clear hands back everything" {
@@ -279,12 +230,12 @@ test "the root's state never lapses, and clear hands back everything" {
   expect finish(edit map) == ""
   expect map.clear().map(entry => entry.state) == [1, 1, 7]
   expect map.clear().is_empty() and map.get([]) is none
-  expect flat_pass(edit map, ["a"]) == "" and map.get([:key("a")]) == 1
+  expect pass(edit map, ["a"]) == "" and map.get([:key("a")]) == 1
 }
 
 test "run_pass, scope and next_scope do the entering and leaving" {
   var map = Counts.new()
-  _ = flat_pass(edit map, ["old"])
+  _ = pass(edit map, ["old"])
   lapsed = map.run_pass((edit root) => {
     path = root.scope("a", (edit outer) => outer.next_scope((edit inner) => inner.path()))
     expect path == [:key("a"), :nth(0)] and root.path().is_empty()
@@ -295,7 +246,7 @@ test "run_pass, scope and next_scope do the entering and leaving" {
 
 test "a failure that reaches run_pass abandons the pass" {
   var map = Counts.new()
-  _ = flat_pass(edit map, ["a", "b"])
+  _ = pass(edit map, ["a", "b"])
   expect map.run_pass((edit root) => count_each(edit root, ["a", "a"])) fails DuplicateKey { .. }
   expect not map.is_in_pass() and map.get([:key("b")]) == 1
 }
@@ -305,8 +256,8 @@ test "a scope whose body fails is left, and keeps what the body hadn't reached" 
   lapsed = map.run_pass((edit root) => {
     expect root.scope("a", (edit outer) => {
       outer.enter("by hand")
-      fail NoRoom {}
-    }) fails NoRoom {}
+      fail GaveUp {}
+    }) fails GaveUp {}
 
     expect root.path().is_empty()
   })
@@ -338,8 +289,8 @@ test "a failed body keeps its scope's contents, and those of the scopes that it 
   expect in_scope(edit map, is_keyed, (edit outer) => {
     outer.enter("b")
     outer.enter("c")
-    fail NoRoom {}
-  }) fails NoRoom {}
+    fail GaveUp {}
+  }) fails GaveUp {}
 
   expect map.path().is_empty()
   expect finish(edit map) == "" and map.clear().size == 3
@@ -359,8 +310,8 @@ test "a failed body doesn't keep its scope's siblings, or what it missed in a sc
   map.begin_pass()
   expect in_scope(edit map, is_keyed, (edit outer) => {
     outer.scope("b", _ => {})
-    fail NoRoom {}
-  }) fails NoRoom {}
+    fail GaveUp {}
+  }) fails GaveUp {}
 
   expect finish(edit map) == if is_keyed { "/a/b/x=1 /sibling=1" } else { "/#0/b/x=1 /sibling=1" }
 }
@@ -368,15 +319,15 @@ test "a failed body doesn't keep its scope's siblings, or what it missed in a sc
 test "a body may abandon the pass and then fail, at any depth" {
   depth = each(0..3)
   var map = with_grace(0, 0)
-  expect map.run_pass((edit root) => abandon_and_fail(edit root, depth)) fails NoRoom {}
+  expect map.run_pass((edit root) => abandon_and_fail(edit root, depth)) fails GaveUp {}
   expect not map.is_in_pass()
-  expect flat_pass(edit map, []) == "/a/x=1 /a=1"
+  expect pass(edit map, []) == "/a/x=1 /a=1"
 }
 
 fn abandon_and_fail(edit map: Counts, depth: Int) {
   if depth == 0 {
     map.abandon_pass()
-    fail NoRoom {}
+    fail GaveUp {}
   }
 
   in_scope(edit map, depth == 1, (edit inner) => abandon_and_fail(edit inner, depth - 1))
@@ -388,18 +339,6 @@ test "the body of a repeated key isn't run" {
   map.scope("a", _ => { runs += 1 })
   expect map.scope("a", _ => { runs += 1 }) fails DuplicateKey { path: [:key("a")] }
   expect runs == 1 and map.path().is_empty()
-}
-
-// Returns true if the calls panic, in a map that's between passes.
-fn panics(calls: pure fn(edit Counts)) -> Bool {
-  tasks.isolated(() => {
-    var map = Counts.new()
-    calls(edit map)
-  }) catch tasks.StopReport(_) {
-    return true
-  }
-
-  false
 }
 
 test "calls that are out of order panic, and don't expire anything by a guess" {
@@ -567,9 +506,9 @@ test "a body that gets out of its scope or its pass panics, whether it then retu
   expect panics((edit map) => run_by(edit map, runner, (edit inner) => {
     // A body that ran inside this one mustn't loosen the check.
     inner.next_scope(_ => {})
-    inner.next_scope(_ => fail NoRoom {}) catch _ {}
+    inner.next_scope(_ => fail GaveUp {}) catch _ {}
     make_escape(edit inner, escape)
-    if is_failing { fail NoRoom {} }
+    if is_failing { fail GaveUp {} }
   }))
 }
 
@@ -580,7 +519,7 @@ test "a body that leaves a scope open, or abandons the pass, panics unless it fa
   is_failing = each(false, true)
   expect is_failing != panics((edit map) => run_by(edit map, runner, (edit inner) => {
     if is_abandoning { inner.abandon_pass() } else { inner.enter_next() }
-    if is_failing { fail NoRoom {} }
+    if is_failing { fail GaveUp {} }
   }))
 }
 
@@ -593,7 +532,7 @@ test "a copy that's made inside a body can abandon its pass and carry on by itse
   })
 
   snapshot.abandon_pass()
-  expect flat_pass(edit snapshot, []) == "/a=1"
+  expect pass(edit snapshot, []) == "/a=1"
   expect finish(edit map) == "" and map.get([:key("a")]) == 1
 }
 
@@ -622,7 +561,7 @@ test "a body that swaps in a map that's between passes panics, even if it then f
   expect panics((edit map) => run_by(edit map, runner, (edit inner) => {
     inner = Counts.new()
     _ = inner.run_pass(_ => {})
-    fail NoRoom {}
+    fail GaveUp {}
   }))
 }
 
@@ -670,7 +609,7 @@ test "the only copy of the map that a body can put back is one that was made in 
       if passed != target + 1 { return }
       inner = copy source.map
       if ending is :abandon_and_give_up and inner.is_in_pass() { inner.abandon_pass() }
-      if ending is not :return_normally { fail NoRoom {} }
+      if ending is not :return_normally { fail GaveUp {} }
     }) catch _ {}
   })
 }
@@ -706,7 +645,6 @@ test "a long list that's reversed and scrolled loses only the rows that left" {
   expect lapsed.map(entry => entry.state).sorted() == [0, 1, 2]
 }
 
-unique type Texture { id: Int }
 data Cell { row: Int, column: Int }
 
 test "a key can be a record, and a state needn't be copyable" {

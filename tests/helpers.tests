@@ -54,6 +54,20 @@ pub fn find(edit map: Counts, path: Str) -> Int {
   map.state(() => -1)
 }
 
+// Goes on along the path, and counts the visit in its last scope's state.
+pub fn enter_and_count(edit map: Counts, path: Str) {
+  go(edit map, path)
+  map.state(() => 0) += 1
+}
+
+// Counts a visit to each of these children of the current scope.
+pub fn count_each(edit map: Counts, children: [Str]) {
+  for child in children {
+    enter_and_count(edit map, child)
+    map.leave()
+  }
+}
+
 pub fn leave_all(edit map: Counts) {
   for _ in map.path() { map.leave() }
 }
