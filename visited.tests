@@ -1,4 +1,6 @@
-import ./tests/helpers { Counts, GaveUp, Texture, count_each, enter_and_count, finish, pass }
+import ./tests/helpers {
+  Counts, GaveUp, Texture, count_each, enter_and_count, finish, pass, with_grace,
+}
 
 test "an entry keeps its state when its siblings are reordered, added and dropped" {
   var map = Counts.new()
@@ -136,57 +138,6 @@ test "keeping a scope's contents doesn't cover the children that the pass goes i
   expect finish(edit map) == "/b/y=1"
 }
 
-// Returns a map that has the entries /a and /a/x, with these grace periods.
-fn with_grace(outer: Int, inner: Int) -> Counts {
-  var map = Counts.new()
-  map.begin_pass()
-  enter_and_count(edit map, "a")
-  map.set_grace(outer)
-  enter_and_count(edit map, "x")
-  map.set_grace(inner)
-  map.leave()
-  map.leave()
-  _ = map.end_pass()
-  map
-}
-
-test "a scope and its contents survive exactly as many missed passes as its grace" {
-  grace = each(0..4)
-  var map = with_grace(grace, 0)
-  for _ in 0..grace { expect pass(edit map, []) == "" }
-  expect pass(edit map, []) == "/a/x=1 /a=1"
-}
-
-test "a visit starts the grace period again" {
-  var map = with_grace(1, 0)
-  for _ in 0..3 {
-    expect pass(edit map, []) == ""
-    expect pass(edit map, ["a", "a/x"]) == ""
-  }
-
-  expect map.get([:key("a"), :key("x")]) == 4
-}
-
-test "a scope's grace isn't used up while its parent is skipped or absent" {
-  var map = with_grace(1, 1)
-  expect pass(edit map, []) == ""
-  map.begin_pass()
-  map.skip("a")
-  expect finish(edit map) == ""
-  expect pass(edit map, ["a"]) == ""
-  expect pass(edit map, ["a"]) == "/a/x=1"
-}
-
-test "a scope lapses with its parent, whatever its own grace" {
-  var map = with_grace(0, 5)
-  expect pass(edit map, []) == "/a/x=1 /a=1"
-}
-
-test "the largest grace doesn't overflow" {
-  var map = with_grace(Int.max_value(), 0)
-  for _ in 0..3 { expect pass(edit map, []) == "" }
-}
-
 test "an abandoned pass expires nothing, even in the scopes that it had finished" {
   var map = Counts.new()
   _ = pass(edit map, ["a", "a/x"])
@@ -199,17 +150,6 @@ test "an abandoned pass expires nothing, even in the scopes that it had finished
   map.begin_pass()
   map.skip("a")
   expect finish(edit map) == "" and map.get([:key("a"), :key("x")]) == 1
-}
-
-test "an abandoned pass uses up no grace" {
-  var map = with_grace(1, 0)
-  for _ in 0..3 {
-    map.begin_pass()
-    map.abandon_pass()
-  }
-
-  expect pass(edit map, []) == ""
-  expect pass(edit map, []) == "/a/x=1 /a=1"
 }
 
 test "a state that an abandoned pass made is handed back later" {
@@ -228,114 +168,6 @@ test "the root's state never lapses, and clear hands back everything" {
   expect map.clear().map(entry => entry.state) == [1, 1, 7]
   expect map.clear().is_empty() and map.get([]) is none
   expect pass(edit map, ["a"]) == "" and map.get([:key("a")]) == 1
-}
-
-test "run_pass, scope and next_scope do the entering and leaving" {
-  var map = Counts.new()
-  _ = pass(edit map, ["old"])
-  lapsed = map.run_pass((edit root) => {
-    path = root.scope("a", (edit outer) => outer.next_scope((edit inner) => inner.path()))
-    expect path == [:key("a"), :nth(0)] and root.path().is_empty()
-  })
-
-  expect lapsed == [Lapsed { path: [:key("old")], state: 1 }] and not map.is_in_pass()
-}
-
-test "a failure that reaches run_pass abandons the pass" {
-  var map = Counts.new()
-  _ = pass(edit map, ["a", "b"])
-  expect map.run_pass((edit root) => count_each(edit root, ["a", "a"])) fails DuplicateKey { .. }
-  expect not map.is_in_pass() and map.get([:key("b")]) == 1
-}
-
-test "a scope whose body fails is left, and keeps what the body hadn't reached" {
-  var map = with_grace(0, 0)
-  lapsed = map.run_pass((edit root) => {
-    expect root.scope("a", (edit outer) => {
-      outer.enter("by hand")
-      fail GaveUp {}
-    }) fails GaveUp {}
-
-    expect root.path().is_empty()
-  })
-
-  expect lapsed.is_empty() and map.get([:key("a"), :key("x")]) == 1
-}
-
-// Runs `body` in the scope "a", or in the next scope that has no key.
-fn in_scope<E>(edit map: Counts, is_keyed: Bool, body: fn(edit Counts) fails E) {
-  if is_keyed { map.scope("a", body) } else { map.next_scope(body) }
-}
-
-test "a failed body keeps its scope's contents, and those of the scopes that it left open" {
-  is_keyed = each(true, false)
-  var map = Counts.new()
-  map.begin_pass()
-  in_scope(edit map, is_keyed, (edit outer) => {
-    count_each(edit outer, ["x"])
-    outer.enter("b")
-    count_each(edit outer, ["y"])
-    outer.enter("c")
-    count_each(edit outer, ["z"])
-    for _ in 0..2 { outer.leave() }
-  })
-
-  _ = map.end_pass()
-
-  map.begin_pass()
-  expect in_scope(edit map, is_keyed, (edit outer) => {
-    outer.enter("b")
-    outer.enter("c")
-    fail GaveUp {}
-  }) fails GaveUp {}
-
-  expect map.path().is_empty()
-  expect finish(edit map) == "" and map.clear().size == 3
-}
-
-test "a failed body doesn't keep its scope's siblings, or what it missed in a scope that it left" {
-  is_keyed = each(true, false)
-  var map = Counts.new()
-  map.begin_pass()
-  count_each(edit map, ["sibling"])
-  in_scope(edit map, is_keyed, (edit outer) => {
-    outer.scope("b", (edit inner) => count_each(edit inner, ["x"]))
-  })
-
-  _ = map.end_pass()
-
-  map.begin_pass()
-  expect in_scope(edit map, is_keyed, (edit outer) => {
-    outer.scope("b", _ => {})
-    fail GaveUp {}
-  }) fails GaveUp {}
-
-  expect finish(edit map) == if is_keyed { "/a/b/x=1 /sibling=1" } else { "/#0/b/x=1 /sibling=1" }
-}
-
-test "a body may abandon the pass and then fail, at any depth" {
-  depth = each(0..3)
-  var map = with_grace(0, 0)
-  expect map.run_pass((edit root) => abandon_and_fail(edit root, depth)) fails GaveUp {}
-  expect not map.is_in_pass()
-  expect pass(edit map, []) == "/a/x=1 /a=1"
-}
-
-fn abandon_and_fail(edit map: Counts, depth: Int) {
-  if depth == 0 {
-    map.abandon_pass()
-    fail GaveUp {}
-  }
-
-  in_scope(edit map, depth == 1, (edit inner) => abandon_and_fail(edit inner, depth - 1))
-}
-
-test "the body of a repeated key isn't run" {
-  var map = Counts.new(), runs = 0
-  map.begin_pass()
-  map.scope("a", _ => { runs += 1 })
-  expect map.scope("a", _ => { runs += 1 }) fails DuplicateKey { path: [:key("a")] }
-  expect runs == 1 and map.path().is_empty()
 }
 
 test "scopes can nest far deeper than the stack would allow" {

@@ -98,6 +98,20 @@ pub fn pass(edit map: Counts, paths: [Str], is_counting: Bool = true) -> Text {
 
 pub fn place_of(map: Counts, name: Str) -> Text? { path_text(try map.path_of_name(name)) }
 
+// Returns a map that has the entries /a and /a/x, with these grace periods.
+pub fn with_grace(outer: Int, inner: Int) -> Counts {
+  var map = Counts.new()
+  map.begin_pass()
+  enter_and_count(edit map, "a")
+  map.set_grace(outer)
+  enter_and_count(edit map, "x")
+  map.set_grace(inner)
+  map.leave()
+  map.leave()
+  _ = map.end_pass()
+  map
+}
+
 // Returns true if the calls panic. They're given a new map.
 pub fn panics(calls: pure fn(edit Counts)) -> Bool {
   tasks.isolated(() => {

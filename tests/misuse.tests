@@ -1,7 +1,7 @@
 // Calls that are out of order, and bodies that get out of their scope or replace their map.
 
 import sim
-import ./helpers { Counts, GaveUp, finish, panics, pass }
+import ./helpers { Counts, GaveUp, panics }
 
 test "calls that are out of order panic, and don't expire anything by a guess" {
   sim.allow_panics(7)
@@ -181,19 +181,6 @@ test "a body that leaves a scope open, or abandons the pass, panics unless it fa
     if is_abandoning { inner.abandon_pass() } else { inner.enter_next() }
     if is_failing { fail GaveUp {} }
   }))
-}
-
-test "a copy that's made inside a body can abandon its pass and carry on by itself" {
-  var map = Counts.new()
-  map.begin_pass()
-  var snapshot = map.scope("a", (edit inner) => {
-    _ = inner.state(() => 1)
-    copy inner
-  })
-
-  snapshot.abandon_pass()
-  expect pass(edit snapshot, []) == "/a=1"
-  expect finish(edit map) == "" and map.get([:key("a")]) == 1
 }
 
 test "a body that puts back a copy from its sibling's body panics" {
