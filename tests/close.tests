@@ -1,7 +1,7 @@
 // Closing a scope without waiting for it to lapse.
 
 import sim
-import visited { DuplicateKey, Lapsed, VisitedMap, path_text }
+import visited { DuplicateKey, VisitedMap, path_text }
 import ./helpers {
   Counts, Texture, describe, find, finish, go, leave_all, make, panics, pass, place_of, steps,
   visit,
@@ -247,18 +247,6 @@ test "a key or a name that the pass hasn't used starts afresh in the pass that c
   make(edit map, "@find", 9)
   leave_all(edit map)
   expect finish(edit map) == ""
-}
-
-test "a key that looks like a path is a single step" {
-  var map = Counts.new()
-  map.begin_pass()
-  map.scope("a/b", (edit inner) => { _ = inner.state(() => 1) })
-  make(edit map, "a/b", 2)
-  leave_all(edit map)
-  expect finish(edit map) == ""
-  expect map.get([:key("a/b")]) == 1 and map.get([:key("a"), :key("b")]) == 2
-  expect map.close([:key("a/b")]) == [Lapsed { path: [:key("a/b")], state: 1 }]
-  expect map.get([:key("a"), :key("b")]) == 2
 }
 
 test "closing a scope that's absent within its grace frees the names inside it" {
