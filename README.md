@@ -188,7 +188,7 @@ The map's memory is in proportion to the most scopes that were alive at once, wh
 were under, and it may stay at that peak. For that, beginning a pass now and then looks through
 every scope to free spare room, which takes no longer than adding the scopes that needed it did. A
 pass also remembers each scope that it has visited and closed, until it ends.
-[bench/folders.stet](bench/folders.stet) opens 1,000 folders of 10,000 rows in turn, in 10 MB.
+[load/folders.stet](load/folders.stet) opens 1,000 folders of 10,000 rows in turn, in 10 MB.
 
 Each entry gets its own copy of its path, and of every key in it. So handing back a chain of nested
 states takes time and memory that grow as the square of its depth, and more for keys that own
@@ -202,9 +202,9 @@ memory. Longer keys than these take more still.
 [bench/main.stet](bench/main.stet) makes passes over 100,000 scopes with Int keys. On one core, a
 pass took about 2 ms if nothing had changed, 4 to 8 ms if the rows were shuffled, and 12 to 20 ms if
 all were replaced. Skipping their 1,000 parents took 0.03 ms.
-[bench/moves.stet](bench/moves.stet) has 100,000 named rows. A pass took about 2 ms if none moved,
+[load/moves.stet](load/moves.stet) has 100,000 named rows. A pass took about 2 ms if none moved,
 and 8 ms if all of them moved to another list.
-[bench/closes.stet](bench/closes.stet) closes 100,000 rows one by one, in a pass of 7 to 20 ms.
+[load/closes.stet](load/closes.stet) closes 100,000 rows one by one, in a pass of 7 to 20 ms.
 
 ## What's proved
 

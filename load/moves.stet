@@ -1,4 +1,5 @@
-// Times moves in a large map, and panics if one loses a state. test/moves.sh runs it.
+// Times moves in a large map, and panics if one loses a state. test/speed.sh and
+// test/development.sh run it.
 
 import visited { VisitedMap }
 

@@ -1,4 +1,5 @@
-// Times closes in a large map, and panics if one returns the wrong entries. test/closes.sh runs it.
+// Times closes in a large map, and panics if one returns the wrong entries. test/speed.sh and
+// test/development.sh run it.
 
 import visited { Lapsed, Step, VisitedMap }
 
