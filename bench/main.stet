@@ -2,6 +2,7 @@
 
 import random
 import visited { VisitedMap }
+import ./timing { time_runs }
 
 const panel_count = 1000
 const row_count = 100
@@ -54,12 +55,11 @@ fn rows_from(first: Int) -> List<Int> { List.filled_by(row_count, row => first +
 fn time_frames<E>(name: Str, draw: fn(edit Counts, Int) fails E) {
   var map = Counts.new(), lapsed = 0
   _ = map.run_pass((edit root) => draw_panels(edit root, rows_from(0)))
-  start = Clock.monotonic()
-  for frame in 1..=frame_count {
+  _ = time_runs(name, frame_count, frame => {
     lapsed += map.run_pass((edit root) => draw(edit root, frame)).size
-  }
+  })
 
-  Console.print("{name}: {(Clock.monotonic() - start) / frame_count} a pass, {lapsed} lapsed")
+  if lapsed > 0 { Console.print("  {lapsed.with_commas()} lapsed") }
 }
 
 fn main() {

@@ -1,11 +1,11 @@
 // Times closes in a large map, and panics if one returns the wrong entries. test/speed.sh and
 // test/development.sh run it.
 
-import visited { Lapsed, Step, VisitedMap }
+import visited { Lapsed }
+import /bench/timing { time_runs }
+import ./rows { Rows, close_rows }
 
 const row_count = 100_000
-
-type Rows = VisitedMap<Int, Int>
 
 // Enters the list 0, and gives each of its rows a state.
 fn draw_list(edit map: Rows, is_named: Bool) {
@@ -19,44 +19,39 @@ fn draw_list(edit map: Rows, is_named: Bool) {
   map.leave()
 }
 
-// Closes the rows one by one, in the order that they were made.
-fn close_rows(edit map: Rows, is_named: Bool) {
-  for row in 0..row_count {
-    path: List<Step<Int>> = [:key(0), if is_named { :name(row) } else { :key(row) }]
-    if map.close(path) != [Lapsed { path, state: row }] { panic("a close returns just its row") }
-  }
+fn entry_of(row: Int, is_named: Bool) -> Lapsed<Int, Int> {
+  Lapsed { path: [:key(0), if is_named { :name(row) } else { :key(row) }], state: row }
 }
 
 // Fills a map, and then times a pass that has to close every row.
-fn time_pass<E>(caption: Str, is_named: Bool, draw: fn(edit Rows) fails E) {
+fn check_pass<E>(caption: Str, is_named: Bool, draw: fn(edit Rows) fails E) {
   var map = Rows.new()
   _ = map.run_pass((edit root) => draw_list(edit root, is_named))
-  start = Clock.monotonic()
-  if not map.run_pass(draw).is_empty() { panic("a row lapsed") }
-  Console.print(
-    "{caption}, {if is_named { "named" } else { "keyed" }}: {Clock.monotonic() - start}"
-  )
+  _ = time_runs("{caption}, {if is_named { "named" } else { "keyed" }}", 1, _ => {
+    if not map.run_pass(draw).is_empty() { panic("a row lapsed") }
+  })
+
   if not map.clear().is_empty() { panic("a row wasn't closed") }
 }
 
 fn main() {
   for is_named in [false, true] {
-    time_pass("kept rows", is_named, (edit root) => root.scope(0, (edit list) => {
+    check_pass("kept rows", is_named, (edit root) => root.scope(0, (edit list) => {
       list.keep_contents()
-      close_rows(edit list, is_named)
+      close_rows(edit list, row_count, row => entry_of(row, is_named))
     }))
 
-    time_pass("missed rows", is_named, (edit root) => {
+    check_pass("missed rows", is_named, (edit root) => {
       root.scope(0, _ => {})
-      close_rows(edit root, is_named)
+      close_rows(edit root, row_count, row => entry_of(row, is_named))
     })
 
-    time_pass("drawn rows", is_named, (edit root) => {
+    check_pass("drawn rows", is_named, (edit root) => {
       draw_list(edit root, is_named)
-      close_rows(edit root, is_named)
+      close_rows(edit root, row_count, row => entry_of(row, is_named))
     })
 
-    time_pass("the drawn list", is_named, (edit root) => {
+    check_pass("the drawn list", is_named, (edit root) => {
       draw_list(edit root, is_named)
       if root.close([:key(0)]).size != row_count { panic("a row wasn't handed back") }
     })

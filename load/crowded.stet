@@ -2,7 +2,9 @@
 // panics if the crowd makes them much slower. test/development.sh runs it.
 
 import random
-import visited { Step, VisitedMap }
+import visited { Step }
+import /bench/timing { time_runs }
+import ./rows { Rows }
 
 const crowd_size = 100_000
 const pass_count = 300
@@ -12,8 +14,6 @@ const key_count = 8
 
 // A call that looks through the crowd is hundreds of times slower, so this allows for much noise.
 const slowdown_limit = 10
-
-type Rows = VisitedMap<Int, Int>
 
 // Half of the crowd are keyed and named children of the root, where the random calls are made too.
 fn add_crowd(edit map: Rows) {
@@ -78,14 +78,11 @@ fn run_random_pass(edit map: Rows, edit rng: random.Rng) {
 }
 
 // Returns the best of several times, since other programs may interrupt some.
-fn time_random_passes(edit map: Rows) -> Duration {
-  var times = List<Duration>()
-  for seed in 0..u64(7) {
-    var rng = random.new(seed)
-    start = Clock.monotonic()
-    for _ in 0..pass_count { run_random_pass(edit map, edit rng) }
-    times.push(Clock.monotonic() - start)
-  }
+fn best_time(caption: Str, edit map: Rows) -> Duration {
+  times = List.filled_by(7, seed => {
+    var rng = random.new(u64(seed))
+    time_runs("{caption}, seed {seed}", pass_count, _ => run_random_pass(edit map, edit rng))
+  })
 
   times.min() else panic("some passes were timed")
 }
@@ -93,8 +90,7 @@ fn time_random_passes(edit map: Rows) -> Duration {
 fn main() {
   var empty = Rows.new(), crowded = Rows.new()
   add_crowd(edit crowded)
-  alone = time_random_passes(edit empty)
-  in_crowd = time_random_passes(edit crowded)
-  Console.print("alone: {alone}, and among {crowd_size.with_commas()} other scopes: {in_crowd}")
+  alone = best_time("alone", edit empty)
+  in_crowd = best_time("among {crowd_size.with_commas()} other scopes", edit crowded)
   if in_crowd > alone * slowdown_limit { panic("a call takes time for the rest of the map") }
 }

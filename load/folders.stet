@@ -4,6 +4,7 @@
 
 import unix { Process }
 import visited { Lapsed, Step, VisitedMap }
+import ./rows { close_rows }
 
 const folder_count = 1000
 const row_count = 10_000
@@ -29,13 +30,8 @@ fn draw(edit window: Views, mode: Mode, open: Int) {
   }
 }
 
-fn close_rows(edit views: Views, folder: Int) {
-  for row in 0..row_count {
-    path: List<Step<Text>> = [:key("folder{folder}"), :key("row{row}")]
-    if views.close(path) != [Lapsed { path, state: folder }] {
-      panic("a close returns just its row")
-    }
-  }
+fn entry_of(folder: Int, row: Int) -> Lapsed<Text, Int> {
+  Lapsed { path: [:key("folder{folder}"), :key("row{row}")], state: folder }
 }
 
 fn are_all_rows(entries: [Lapsed<Text, Int>], folder: Int, state: Int) -> Bool {
@@ -57,7 +53,9 @@ fn main() {
     }
 
     if not is_right { panic("a pass handed back the wrong entries") }
-    if mode is :close { close_rows(edit views, open) }
+    if mode is :close {
+      close_rows(edit views, row_count, row => entry_of(open, row))
+    }
   }
 
   last = folder_count - 1

@@ -1,12 +1,12 @@
 // Times making, closing and lapsing the rows of one long list, and panics if a step is slow or
 // returns the wrong entries. test/development.sh runs it in a development build.
 
-import visited { Lapsed, Step, VisitedMap }
+import visited { Lapsed }
+import /bench/timing { time_runs }
+import ./rows { Rows, close_rows }
 
 const row_count = 200_000
 const time_limit = 2s
-
-type Rows = VisitedMap<Int, Int>
 
 fn make_rows(edit map: Rows) {
   lapsed = map.run_pass((edit root) => root.scope(0, (edit list) => {
@@ -18,30 +18,21 @@ fn make_rows(edit map: Rows) {
   if not lapsed.is_empty() { panic("a row lapsed") }
 }
 
-fn close_rows(edit map: Rows) {
-  for row in 0..row_count {
-    path: List<Step<Int>> = [:key(0), :key(row)]
-    if map.close(path) != [Lapsed { path, state: row }] { panic("a close returns just its row") }
-  }
-}
-
 fn miss_rows(edit map: Rows) {
   lapsed = map.run_pass((edit root) => root.scope(0, _ => {}))
   if lapsed.size != row_count { panic("a row wasn't handed back") }
 }
 
-fn time_step<E>(caption: Str, step: fn() fails E) {
-  start = Clock.monotonic()
-  step()
-  time = Clock.monotonic() - start
-  Console.print("{caption}: {time}")
-  if time >= time_limit { panic("that step was too slow") }
-}
+fn entry_of(row: Int) -> Lapsed<Int, Int> { Lapsed { path: [:key(0), :key(row)], state: row } }
 
 fn main() {
   var map = Rows.new()
-  time_step("made", () => make_rows(edit map))
-  time_step("closed", () => close_rows(edit map))
-  time_step("made again", () => make_rows(edit map))
-  time_step("lapsed", () => miss_rows(edit map))
+  times = [
+    time_runs("made", 1, _ => make_rows(edit map)),
+    time_runs("closed", 1, _ => close_rows(edit map, row_count, entry_of)),
+    time_runs("made again", 1, _ => make_rows(edit map)),
+    time_runs("lapsed", 1, _ => miss_rows(edit map)),
+  ]
+
+  if times.any(time => time >= time_limit) { panic("a step was too slow") }
 }
