@@ -1,15 +1,9 @@
 #!/bin/sh
 # A caller can catch a repeated key where it asks for a row, even if the row has scopes of its own.
 # This is a script since what can go wrong is that the caller's program doesn't compile.
-set -eu
+. test/common.sh
 
-package=$(pwd)
-work=$(mktemp -d)
-trap 'rm -rf "$work"' EXIT
-
-stet new "$work/app" tool empty
-cd "$work/app"
-stet add "$package" local/visited
+new_importer
 cat > src/main.stet <<'END'
 import local/visited { DuplicateKey, VisitedMap }
 

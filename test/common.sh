@@ -12,3 +12,11 @@ build() {
   shift
   stet build "$package/load/$program.stet" "$@" -o "$work/$program"
 }
+
+# Makes a program that imports the package, and goes to its folder. Its src/main.stet is the
+# script's to write.
+new_importer() {
+  stet new "$work/app" tool empty
+  cd "$work/app"
+  stet add "$package" local/visited
+}

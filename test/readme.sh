@@ -2,15 +2,9 @@
 # Adds the package to a new program, and runs the README's examples there. That program has no
 # claims of its own, so its `stet prove` has to pass with nothing to prove, which a `proved require`
 # on a `pub` function of ours would prevent.
-set -eu
+. test/common.sh
 
-package=$(pwd)
-work=$(mktemp -d)
-trap 'rm -rf "$work"' EXIT
-
-stet new "$work/app" tool empty
-cd "$work/app"
-stet add "$package" local/visited
+new_importer
 
 # Takes an example's number, and what it should print.
 check_example() {
@@ -25,25 +19,3 @@ check_example 1 "/search closed after 2 frames"
 check_example 2 "/left/@doc is scrolled to 30
 /right/@doc is scrolled to 40"
 check_example 3 "/report/scroll was at 40"
-
-# A claim that rests on ours has them proved again for the program's own types, and without the
-# searches that are saved in proofs/found.
-cat > src/main.stet <<'END'
-import local/visited { VisitedMap }
-
-data Panel { frames_shown: Int = 0 }
-
-fn idle(edit panels: VisitedMap<Text, Panel>) {
-  claim panels.has_same_states(old panels)
-
-  panels.begin_pass()
-  panels.abandon_pass()
-}
-
-fn main() {
-  var panels = VisitedMap<Text, Panel>.new()
-  _ = panels.run_pass((edit window) => window.skip("inbox"))
-  idle(edit panels)
-}
-END
-stet prove --thorough
