@@ -1,7 +1,7 @@
 // Laws about several calls, and about `get` and `state`, which can't have claims of their own since
 // they return places. This file is only here for its proofs, and callers can't import it.
 
-part laws/bodies, laws/closes, laws/grace, laws/names
+part laws/bodies, laws/closes, laws/grace, laws/names, proofs/calls
 
 import ./visited { Lapsed, Step, VisitedMap }
 
@@ -81,77 +81,6 @@ spec fn has_only_stored(map: Counts, before: Counts, changed: [Step<Text>], valu
     and every path: Route { map.visits_at(path) == before.visits_at(path) }
 }
 
-pub type Call =
-  | enter(Text)
-  | enter_next
-  | enter_named(Text)
-  | skip(Text)
-  | skip_next
-  | skip_named(Text)
-  | leave
-  | state(Int)
-  | keep_contents
-  | set_grace(Size)
-
-// The scope that the call enters or skips.
-spec fn is_visited_by(map: Counts, call: Call, path: [Step<Text>]) -> Bool {
-  match call {
-    :enter(key) | :skip(key) =>
-      path == map.current_path() + [:key(key)] and not map.was_closed(path)
-    :enter_next | :skip_next => path == map.current_path() + [:nth(map.next_number())]
-    :enter_named(name) | :skip_named(name) =>
-      path == map.current_path() + [:name(name)] and not map.has_used(name)
-    else => false
-  }
-}
-
-// A key or a name that's refused is passed over.
-fn make_call(edit map: Counts, call: Call) {
-  claim map.is_in_same_body(old map)
-  claim loses_nothing(map, old map)
-  claim every path: Route {
-    if (old map).was_visited(path) and not path.is_prefix_of((old map).current_path()) {
-      map.visits_at(path) == (old map).visits_at(path) and not path.is_prefix_of(map.current_path())
-    }
-  }
-
-  claim every path: Route {
-    map.was_visited(path) == ((old map).was_visited(path) or is_visited_by(old map, call, path))
-  }
-
-  match call {
-    :enter(key) => map.enter(key) catch _ {}
-    :enter_next => map.enter_next()
-    :enter_named(name) => {
-      map.enter_named(name) catch _ { return }
-      proof visited.fetch_spares_visited(map, old map, name, keeps_contents: false)
-    }
-    :skip(key) => map.skip(key) catch _ {}
-    :skip_next => map.skip_next()
-    :skip_named(name) => {
-      map.skip_named(name) catch _ { return }
-      proof visited.fetch_spares_visited(map, old map, name, keeps_contents: true)
-    }
-    :leave => map.leave()
-    :state(fresh) => _ = ask_for_state(edit map, fresh)
-    :keep_contents => map.keep_contents()
-    :set_grace(passes) => map.set_grace(passes)
-  }
-}
-
-// No call in a pass takes away a state, or forgets a visit.
-fn make_calls(edit map: Counts, calls: [Call]) {
-  claim loses_nothing(map, old map)
-
-  for call in calls { make_call(edit map, call) }
-}
-
-spec fn loses_nothing(map: Counts, before: Counts) -> Bool {
-  map.keeps_scopes(before) and every path: Route {
-    if before.was_visited(path) { map.was_visited(path) }
-  }
-}
-
 // In terms of paths, that means that each state is where it was, and that a scope that the pass
 // hasn't visited is as it was. The only exception is a path by way of a name that the pass has used
 // to move a scope.
@@ -176,47 +105,6 @@ pub proof fn only_moves_change_paths(map: Counts, before: Counts) {
 
   visited.paths_are_kept(map, before)
 }
-
-// Calls are in order if each `leave` matches an earlier `enter`. This passes over any that doesn't.
-fn make_calls_in_order(edit map: Counts, calls: [Call]) {
-  require map.is_in_pass()
-
-  claim never panics
-  claim terminates
-  claim stays_inside(map, old map) and loses_nothing(map, old map)
-
-  depth = map.path().size
-  for call in calls {
-    invariant stays_inside(map, old map) and loses_nothing(map, old map)
-
-    if call is not :leave or map.path().size > depth { make_call(edit map, call) }
-  }
-}
-
-// The same, and then it leaves the scopes that the calls left open.
-fn make_balanced_calls(edit map: Counts, calls: [Call]) {
-  require map.is_in_pass()
-
-  claim never panics
-  claim terminates
-  claim map.is_in_same_body(old map) and loses_nothing(map, old map)
-  claim map.current_path() == (old map).current_path()
-
-  depth = map.path().size
-  make_calls_in_order(edit map, calls)
-  while map.path().size > depth {
-    invariant stays_inside(map, old map) and loses_nothing(map, old map)
-    decreases map.current_path().size
-
-    map.leave()
-  }
-}
-
-spec fn stays_inside(map: Counts, before: Counts) -> Bool {
-  map.is_in_same_body(before) and before.current_path().is_prefix_of(map.current_path())
-}
-
-pub data Pass { calls: List<Call>, is_abandoned: Bool }
 
 // Calls that are in order all return, from a new map to its last `clear`. The other laws, which are
 // about the calls that return, would allow a panic, and each call's own `never panics` would allow

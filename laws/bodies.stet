@@ -3,46 +3,6 @@
 
 part of proved
 
-// A body makes any calls that are in order. It may then fail, with scopes still open.
-pub data Body { calls: List<Call>, ending: Ending }
-pub type Ending = return_normally | give_up | abandon_and_give_up
-data GaveUp {}
-
-// The map as a body found it and as it left it, and how the call that ran the body ended.
-pub data Run {
-  first: Counts,
-  last: Counts,
-  has_failed: Bool = false,
-  lapsed: List<Lapsed<Text, Int>> = [],
-}
-
-fn run_body(edit map: Counts, body: Body, edit run: Run) fails GaveUp {
-  require map.is_in_pass()
-
-  claim never panics
-  claim terminates
-  claim fails == (body.ending is not :return_normally)
-  claim identical(run, Run { ..old run, first: old map, last: map })
-  claim loses_nothing(map, old map)
-  claim match body.ending {
-    :return_normally =>
-      map.is_in_same_body(old map) and map.current_path() == (old map).current_path()
-    :give_up => stays_inside(map, old map)
-    :abandon_and_give_up => not map.is_in_pass() and map.is_in_same_pass(old map)
-  }
-
-  run.first = map
-  if body.ending is :return_normally {
-    make_balanced_calls(edit map, body.calls)
-  } else {
-    make_calls_in_order(edit map, body.calls)
-  }
-
-  if body.ending is :abandon_and_give_up { map.abandon_pass() }
-  run.last = map
-  if body.ending is not :return_normally { fail GaveUp {} }
-}
-
 // The scope at `inner` was entered as by `enter` or `enter_named`, and then left. If the body gave
 // up, it and the scopes that were still open inside it keep their contents, and no others do on
 // that account.

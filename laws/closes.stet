@@ -73,22 +73,6 @@ pub fn end_with_and_without_close(start: Counts, top: Route) -> (Counts, Counts)
   (closing, plain)
 }
 
-fn leave_and_end_pass(edit map: Counts) -> List<Lapsed<Text, Int>> {
-  require map.is_in_pass()
-
-  claim not map.is_in_pass() and map.has_ended_pass(old map, result)
-
-  while map.path().size > 0 {
-    decreases map.current_path().size
-
-    proof visited.current_scope_is_sound(map)
-    map.leave()
-  }
-
-  proof visited.current_scope_is_sound(map)
-  map.end_pass()
-}
-
 // A scope that's closed before the pass reaches it starts afresh, with no state and no grace.
 pub fn close_and_enter(edit map: Counts, key: Text) -> Route {
   require map.is_in_pass()
@@ -103,69 +87,6 @@ pub fn close_and_enter(edit map: Counts, key: Text) -> Route {
   _ = map.close(path)
   map.enter(key)
   path
-}
-
-// Any call that can be made in a pass.
-pub type Action = call(Call) | close(Route)
-
-// What the pass has used stays used. A close or a `leave` that's out of order is passed over.
-fn take_action(edit map: Counts, action: Action) {
-  require map.is_in_pass()
-
-  claim map.is_in_same_body(old map) and remembers_uses(map, old map)
-  claim every path: Route {
-    if path.size > 0 and not map.is_in_closed(path[..path.size - 1]) {
-      map.was_used(path)
-        == ((old map).was_used(path)
-          or (action is :call(call) and is_visited_by(old map, call, path)))
-    }
-  }
-
-  match action {
-    :call(call) => {
-      if call is :leave and map.path().is_empty() { return }
-      make_call(edit map, call)
-      proof visited.closed_stay_closed(map, old map)
-    }
-    :close(top) => {
-      if map.path().first_items(top.size) == top[..] { return }
-      close_unopened(edit map, top)
-      proof visited.close_remembers_uses(map, old map, top)
-    }
-  }
-}
-
-fn take_actions(edit map: Counts, actions: [Action]) {
-  require map.is_in_pass()
-
-  claim map.is_in_same_body(old map) and remembers_uses(map, old map)
-
-  for action in actions { take_action(edit map, action) }
-}
-
-spec fn remembers_uses(map: Counts, before: Counts) -> Bool {
-  (every name: Text {
-    if before.has_used(name) { map.has_used(name) }
-  })
-    and (every path: Route {
-      if before.is_in_closed(path) { map.is_in_closed(path) }
-    })
-    and every path: Route {
-      if path.size > 0 and before.was_used(path) {
-        map.was_used(path) or map.is_in_closed(path[..path.size - 1])
-      }
-    }
-}
-
-// A close only panics if the scope is open.
-fn close_unopened(edit map: Counts, top: Route) {
-  proved require not map.is_inside(top)
-
-  claim never panics
-  claim terminates
-
-  proof visited.open_scopes_are_on_the_path(map, top.size)
-  _ = map.close(top)
 }
 
 // Closes that are in order return, and so do the calls among them.
