@@ -163,12 +163,7 @@ fn begin_with_calls(edit map: Counts, path: Route, pass: Pass) {
   }
 
   map.begin_pass()
-  if pass.is_abandoned {
-    make_calls_in_order(edit map, pass.calls)
-  } else {
-    make_balanced_calls(edit map, pass.calls)
-  }
-
+  make_calls_before_ending(edit map, pass.calls, is_cut_short: pass.is_abandoned)
   proof only_moves_change_paths(map, old map)
   proof lapses_as_one(map, path)
 }

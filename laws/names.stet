@@ -61,8 +61,7 @@ pub fn drag_and_end_pass(edit map: Counts, name: Text) -> Route {
   to = map.path() + [:name(name)]
   map.skip_named(name)
   proof visited.fetch_spares_visited(map, old map, name, keeps_contents: true)
-  while map.path().size > 0 { map.leave() }
-
+  leave_to_depth(edit map, 0)
   proof visited.spares_visited_and_skipped(map)
   prove every path: Route {
     if to.is_prefix_of(path) { not map.is_lapsing(path) and not map.is_missed(path) }

@@ -123,13 +123,8 @@ pub fn use_in_order(passes: [Pass]) {
   var map = Counts.new()
   for pass in passes {
     map.begin_pass()
-    if pass.is_abandoned {
-      make_calls_in_order(edit map, pass.calls)
-      map.abandon_pass()
-    } else {
-      make_balanced_calls(edit map, pass.calls)
-      _ = map.end_pass()
-    }
+    make_calls_before_ending(edit map, pass.calls, is_cut_short: pass.is_abandoned)
+    if pass.is_abandoned { map.abandon_pass() } else { _ = map.end_pass() }
   }
 
   _ = map.clear()

@@ -101,10 +101,26 @@ fn make_balanced_calls(edit map: Counts, calls: [Call]) {
 
   depth = map.path().size
   make_calls_in_order(edit map, calls)
+  leave_to_depth(edit map, depth)
+}
+
+// Makes the calls in order. If the pass or the body is then to end normally, they're balanced too.
+fn make_calls_before_ending(edit map: Counts, calls: [Call], is_cut_short: Bool) {
+  if is_cut_short {
+    make_calls_in_order(edit map, calls)
+  } else {
+    make_balanced_calls(edit map, calls)
+  }
+}
+
+// Leaves scopes until the current path has no more than this many steps.
+fn leave_to_depth(edit map: Counts, depth: Size) {
   while map.path().size > depth {
-    invariant stays_inside(map, old map) and loses_nothing(map, old map)
+    invariant map.current_path().is_prefix_of((old map).current_path())
+    invariant map.current_path().size >= min(depth, (old map).current_path().size)
     decreases map.current_path().size
 
+    proof visited.current_scope_is_sound(map)
     map.leave()
   }
 }
@@ -120,13 +136,7 @@ fn leave_and_end_pass(edit map: Counts) -> List<Lapsed<Text, Int>> {
 
   claim not map.is_in_pass() and map.has_ended_pass(old map, result)
 
-  while map.path().size > 0 {
-    decreases map.current_path().size
-
-    proof visited.current_scope_is_sound(map)
-    map.leave()
-  }
-
+  leave_to_depth(edit map, 0)
   proof visited.current_scope_is_sound(map)
   map.end_pass()
 }
@@ -223,12 +233,7 @@ fn run_body(edit map: Counts, body: Body, edit run: Run) fails GaveUp {
   }
 
   run.first = map
-  if body.ending is :return_normally {
-    make_balanced_calls(edit map, body.calls)
-  } else {
-    make_calls_in_order(edit map, body.calls)
-  }
-
+  make_calls_before_ending(edit map, body.calls, is_cut_short: body.ending is not :return_normally)
   if body.ending is :abandon_and_give_up { map.abandon_pass() }
   run.last = map
   if body.ending is not :return_normally { fail GaveUp {} }
