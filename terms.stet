@@ -46,9 +46,7 @@ internal spec fn VisitedMap.has_only_changed_body(self, before: VisitedMap<K, S>
   identical(self, VisitedMap { ..before, held: @held })
 }
 
-internal spec fn VisitedMap.visits_at(self, path: [Step<K>]) -> Visits? {
-  @tree.visits_of(try @tree.locate(path))
-}
+internal spec fn VisitedMap.visits_at(self, path: [Step<K>]) -> Visits? { @tree.visits_at(path) }
 
 // The latest pass has entered or skipped this scope, and it's still there.
 pub spec fn VisitedMap.was_visited(self, path: [Step<K>]) -> Bool {

@@ -568,6 +568,8 @@ pub spec fn Tree.state_at(self, path: [Step<K>]) -> S? {
   (try @scopes.get(try @locate(path))).state
 }
 
+pub spec fn Tree.visits_at(self, path: [Step<K>]) -> Visits? { @visits_of(try @locate(path)) }
+
 pub spec fn Tree.has_same_states(self, before: Tree<K, S>) -> Bool {
   every path: List<Step<K>> { identical(@state_at(path), before.state_at(path)) }
 }

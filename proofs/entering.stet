@@ -92,11 +92,11 @@ proof fn entering_is_sound<K: Key + Copy + Owned, S: Owned>(
   claim not map.was_visited(inner) and scopes.path_of(child) == inner
   claim is_carried(moved, map.tree, from, inner)
   claim every path: List<Step<K>> {
-    path == inner or visits_in(scopes, path) == visits_in(moved, path)
+    path == inner or scopes.visits_at(path) == moved.visits_at(path)
   }
 
-  claim visits_in(scopes, inner)
-    == Visits { last_pass: pass, grace: visits_in(map.tree, from)?.grace else 0 }
+  claim scopes.visits_at(inner)
+    == Visits { last_pass: pass, grace: map.tree.visits_at(from)?.grace else 0 }
 
   if step is :name(name) and map.tree.named(name) is some(id) {
     open_scopes_survive_a_move(map.tree, moved, pass, map.closed, map.open, id)

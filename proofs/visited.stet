@@ -386,10 +386,6 @@ proof fn visited_child_stays<K: Key + Copy + Owned, S: Owned>(
   claim if has_visited_child(one, pass, id, step) { has_visited_child(other, pass, id, step) }
 }
 
-spec fn visits_in<K: Key + Copy + Owned, S: Owned>(scopes: Tree<K, S>, path: [Step<K>]) -> Visits? {
-  scopes.visits_of(try scopes.locate(path))
-}
-
 // The states and records that were at `from` and below it are now at `to` and below it.
 spec fn is_carried<K: Key + Copy + Owned, S: Owned>(
   after: Tree<K, S>,
@@ -400,12 +396,12 @@ spec fn is_carried<K: Key + Copy + Owned, S: Owned>(
   every path: List<Step<K>> {
     if to.is_prefix_of(path) {
       identical(after.state_at(path), before.state_at(from + path[to.size..]))
-        and visits_in(after, path) == visits_in(before, from + path[to.size..])
+        and after.visits_at(path) == before.visits_at(from + path[to.size..])
     } else if from.is_prefix_of(path) {
       after.locate(path) is none
     } else {
       identical(after.state_at(path), before.state_at(path))
-        and visits_in(after, path) == visits_in(before, path)
+        and after.visits_at(path) == before.visits_at(path)
     }
   }
 }
