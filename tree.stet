@@ -347,12 +347,12 @@ pub fn Tree.subtree(self, top: ScopeId<K, S>) -> List<ScopeId<K, S>> {
 
   claim never panics
   claim terminates
-  claim every id: ScopeId<K, S> { result.has(id) == @is_inside(id, top) }
+  claim every id: ScopeId<K, S> { result.has(id) == @is_within(id, top) }
 
   var found: List<ScopeId<K, S>> = [top], done = 0
   while done < found.size {
     invariant 0 <= done <= found.size and found.all_distinct(id => id)
-    invariant every id in found { @is_inside(id, top) }
+    invariant every id in found { @is_within(id, top) }
     invariant every id: ScopeId<K, S> {
       found.has(id) == (id == top or @parent_of(id) is some(parent) and found[..done].has(parent))
     }
@@ -385,7 +385,7 @@ pub fn Tree.subtree(self, top: ScopeId<K, S>) -> List<ScopeId<K, S>> {
   }
 
   prove every id: ScopeId<K, S> {
-    if @is_inside(id, top) { found.has(id) }
+    if @is_within(id, top) { found.has(id) }
   } by {
     contents_are_listed(self, top, found, id)
   }
@@ -548,7 +548,7 @@ pub spec fn Tree.path_of(self, id: ScopeId<K, S>) -> [Step<K>] {
 }
 
 // The scope is `outer`, or is somewhere inside it.
-pub spec fn Tree.is_inside(self, id: ScopeId<K, S>, outer: ScopeId<K, S>) -> Bool {
+pub spec fn Tree.is_within(self, id: ScopeId<K, S>, outer: ScopeId<K, S>) -> Bool {
   @has(id) and @path_of(outer).is_prefix_of(@path_of(id))
 }
 

@@ -35,7 +35,7 @@ spec fn Closed.has_noted(
     every step: Step<K> {
       @has_step(id, step)
         == (scopes.child_of(id, step) == top
-          or (before.has_step(id, step) and not scopes.is_inside(id, top)))
+          or (before.has_step(id, step) and not scopes.is_within(id, top)))
     }
   })
     and every name: K {
@@ -43,7 +43,7 @@ spec fn Closed.has_noted(
         == (before.names.has(name)
           or (scopes.named(name) is some(id)
             and is_visited(scopes, pass, id)
-            and scopes.is_inside(id, top)))
+            and scopes.is_within(id, top)))
     }
 }
 
@@ -73,7 +73,7 @@ spec fn is_cut<K: Key + Copy + Owned, S: Owned>(
   top: ScopeId<K, S>,
 ) -> Bool {
   (every id: ScopeId<K, S> {
-    after.has(id) == (before.has(id) and (id == before.root or not before.is_inside(id, top)))
+    after.has(id) == (before.has(id) and (id == before.root or not before.is_within(id, top)))
   })
     and every id: ScopeId<K, S> {
       if after.has(id) {
@@ -107,14 +107,14 @@ proof fn cut_spares_the_rest<K: Key + Copy + Owned, S: Owned>(
         has_visited_child(after, pass, id, step)
           == (has_visited_child(before, pass, id, step)
             and before.child_of(id, step) != top
-            and not before.is_inside(id, top))
+            and not before.is_within(id, top))
       }
     }
   } by {
     if before.child_of(id, step) is some(child) {
       prove before.path_of(child) == before.path_of(id) + [step]
       prove before.locate(before.path_of(child)) == child
-      prove before.is_inside(child, top) == (child == top or before.is_inside(id, top))
+      prove before.is_within(child, top) == (child == top or before.is_within(id, top))
       visited_child_stays(after, before, pass, id, step)
       if after.has(child) { visited_child_stays(before, after, pass, id, step) }
     } else {
@@ -124,7 +124,7 @@ proof fn cut_spares_the_rest<K: Key + Copy + Owned, S: Owned>(
 
   claim every name: K {
     after.named(name)
-      == if before.named(name) is some(id) and not before.is_inside(id, top) {
+      == if before.named(name) is some(id) and not before.is_within(id, top) {
         some(id)
       } else {
         none
@@ -162,7 +162,7 @@ proof fn close_is_sound<K: Key + Copy + Owned, S: Owned>(
 
   cut_spares_the_rest(scopes, map.tree, pass, top)
   if not is_visited(map.tree, pass, top) { visited_are_outside(map.tree, pass, top) }
-  prove every depth in 0..open.size { not map.tree.is_inside(open[depth].id, top) } by {
+  prove every depth in 0..open.size { not map.tree.is_within(open[depth].id, top) } by {
     open_scopes_are_on_the_path(map, depth)
   }
 

@@ -211,7 +211,7 @@ proof fn contents_are_listed<K: Key + Copy + Owned, S: Owned>(
 
   decreases tree.path_of(inner).size
 
-  claim if tree.is_inside(inner, top) { listed.has(inner) }
+  claim if tree.is_within(inner, top) { listed.has(inner) }
 
   prove tree.locate(tree.path_of(top)) == top
 
