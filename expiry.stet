@@ -73,8 +73,8 @@ fn expire<K: Key + Copy + Owned, S: Owned>(
     visits = scopes.visits(id)
     prove (old scopes).visits_of(id) == visits and scopes.path_of(id) == (old scopes).path_of(id)
     if visits.was_visited_in(pass) { continue }
-    if visits.missed < visits.grace {
-      scopes.set_visits(id, Visits { ..visits, missed: visits.missed + 1 })
+    if visits.misses < visits.grace {
+      scopes.set_visits(id, Visits { ..visits, misses: visits.misses + 1 })
       prove every path: List<Step<K>> {
         is_doomed(old scopes, pass, missed[..done + 1], path)
           == is_doomed(old scopes, pass, missed[..done], path)

@@ -109,7 +109,7 @@ internal spec fn VisitedMap.has_only_visited(
   path: [Step<K>],
 ) -> Bool {
   grace = before.visits_at(path)?.grace else 0
-  @has_only_set(before, path, Visits { last_pass: @pass, keeps_contents: false, missed: 0, grace })
+  @has_only_set(before, path, Visits { last_pass: @pass, keeps_contents: false, misses: 0, grace })
 }
 
 // The same, for a scope that has been left again with its contents kept.
@@ -121,7 +121,7 @@ spec fn VisitedMap.has_only_skipped(self, before: VisitedMap<K, S>, path: [Step<
     and @has_only_set(before, path, Visits {
       last_pass: @pass,
       keeps_contents: true,
-      missed: 0,
+      misses: 0,
       grace,
     })
 }
@@ -138,7 +138,7 @@ internal spec fn VisitedMap.has_only_fetched(
 ) -> Bool {
   from = before.place_of(name) else to
   grace = before.visits_at(from)?.grace else 0
-  @visits_at(to) == Visits { last_pass: @pass, keeps_contents, missed: 0, grace }
+  @visits_at(to) == Visits { last_pass: @pass, keeps_contents, misses: 0, grace }
     and every path: List<Step<K>> {
       if to.is_prefix_of(path) {
         identical(@state_at(path), before.state_at(from + path[to.size..]))
@@ -254,7 +254,7 @@ internal spec fn VisitedMap.is_lapsing(self, path: [Step<K>]) -> Bool {
     outer.is_prefix_of(path)
       and @is_missed(outer)
       and @visits_at(outer) is some(visits)
-      and visits.missed >= visits.grace
+      and visits.misses >= visits.grace
   }
 }
 
@@ -275,7 +275,7 @@ internal spec fn VisitedMap.has_ended_pass(
     })
     and every path: List<Step<K>> {
       if before.visits_at(path) is some(visits) and not before.is_lapsing(path) {
-        @visits_at(path) == Visits { ..visits, missed: visits.missed + Int(before.is_missed(path)) }
+        @visits_at(path) == Visits { ..visits, misses: visits.misses + Int(before.is_missed(path)) }
       } else {
         @visits_at(path) is none
       }

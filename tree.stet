@@ -20,7 +20,7 @@ pub data Visits {
   keeps_contents: Bool = false,
 
   // How many passes have missed the scope since its last visit, and how many may.
-  missed: Int = 0,
+  misses: Int = 0,
   grace: Int = 0,
 }
 

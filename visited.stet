@@ -58,20 +58,20 @@ pub type VisitedMap<K: Key + Copy + Owned, S: Owned> {
   // pass looks only at these, so it costs nothing for a scope that's unchanged or skipped. A named
   // scope stays listed even if the pass then asks for it elsewhere, and so does any that's closed,
   // since finding it would be slow.
-  missed: List<ScopeId<K, S>> = [],
+  missed_scopes: List<ScopeId<K, S>> = [],
 
   // This isn't a part of each OpenScope, since that would slow down passes that close nothing.
   closed: Closed<K, S> = Closed {},
 }
   claim @open.is_empty() or @held.depth <= @open.size
   claim visits_are_sound(@tree, @pass)
-  claim misses_are_sound(@tree, @pass)
+  claim visits_reset_misses(@tree, @pass)
   claim open_scopes_are_sound(@tree, @pass, @open)
   claim every scope in @open { count_is_sound(@tree, @pass, scope) }
   claim every scope in @open { numbers_are_sound(@tree, @pass, @closed, scope) }
   claim closed_are_sound(@tree, @pass, @closed)
   claim if @open.is_empty() { identical(@closed, Closed {}) }
-  claim missed_scopes_are_sound(@tree, @pass, @open, @missed)
+  claim missed_scopes_are_sound(@tree, @pass, @open, @missed_scopes)
 
 pub fn VisitedMap.new() -> VisitedMap<K, S> {
   claim never panics
@@ -198,7 +198,7 @@ pub fn VisitedMap.leave(edit self) {
   claim @current_path() == inner[..inner.size - 1]
 
   scope = @open.pop() else panic("a pass is open")
-  note_missed(@tree, @pass, scope, edit @missed)
+  note_missed(@tree, @pass, scope, edit @missed_scopes)
 }
 
 // Returns the current scope's state, to read or edit in place. If it has none, `make` provides it.
@@ -346,16 +346,16 @@ pub fn VisitedMap.end_pass(edit self) -> List<Lapsed<K, S>> {
 
   proof spares_visited_and_skipped(before)
   scope = @open.pop() else panic("a pass is open")
-  note_missed(@tree, @pass, scope, edit @missed)
-  spec missed = @missed
+  note_missed(@tree, @pass, scope, edit @missed_scopes)
+  spec missed = @missed_scopes
   prove every id: ScopeId<K, S> {
     (missed.has(id) and before.tree.has(id) and not is_visited(before.tree, @pass, id))
       == (before.tree.has(id) and before.is_missed(before.tree.path_of(id)))
   }
 
   proof missed_are_apart(before, missed)
-  lapsed = expire(edit @tree, @pass, @missed)
-  @missed.clear()
+  lapsed = expire(edit @tree, @pass, @missed_scopes)
+  @missed_scopes.clear()
   @closed = Closed {}
   prove every path: List<Step<K>> {
     before.is_lapsing(path) == is_doomed(before.tree, @pass, missed, path)
@@ -374,7 +374,7 @@ pub fn VisitedMap.abandon_pass(edit self) {
   claim identical(@tree, old @tree) and not @is_in_pass()
 
   @open.clear()
-  @missed.clear()
+  @missed_scopes.clear()
   @closed = Closed {}
 }
 

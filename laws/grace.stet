@@ -138,7 +138,7 @@ spec fn has_moved_part(map: Counts, before: Counts, path: Route) -> Bool {
 spec fn is_waiting(map: Counts, start: Counts, path: Route, grace: Int, misses: Int) -> Bool {
   map.visits_at(path) is some(visits)
     and visits.grace == grace
-    and visits.missed == misses
+    and visits.misses == misses
     and every inner: Route {
       if path.is_prefix_of(inner) { map.state_at(inner) == start.state_at(inner) }
     }
@@ -188,7 +188,7 @@ proof fn lapses_as_one(map: Counts, path: Route) {
       == (map.is_lapsing(path[..path.size - 1])
         or (map.is_missed(path)
           and map.visits_at(path) is some(visits)
-          and visits.missed >= visits.grace))
+          and visits.misses >= visits.grace))
   } by {
     prove path.is_prefix_of(path)
     prove every outer: Route {

@@ -153,12 +153,12 @@ proof fn close_is_sound<K: Key + Copy + Owned, S: Owned>(
 
   require has_uncounted(open, map.open, map.tree, top)
 
-  claim visits_are_sound(scopes, pass) and misses_are_sound(scopes, pass)
+  claim visits_are_sound(scopes, pass) and visits_reset_misses(scopes, pass)
   claim open_scopes_are_sound(scopes, pass, open)
   claim every scope in open { count_is_sound(scopes, pass, scope) }
   claim every scope in open { numbers_are_sound(scopes, pass, closed, scope) }
   claim closed_are_sound(scopes, pass, closed)
-  claim missed_scopes_are_sound(scopes, pass, open, map.missed)
+  claim missed_scopes_are_sound(scopes, pass, open, map.missed_scopes)
 
   cut_spares_the_rest(scopes, map.tree, pass, top)
   if not is_visited(map.tree, pass, top) { visited_are_outside(map.tree, pass, top) }

@@ -82,12 +82,12 @@ proof fn entering_is_sound<K: Key + Copy + Owned, S: Owned>(
     and open[last].entered == parent.entered + [step]
   require identical(open[last + 1], OpenScope { id: child })
 
-  claim visits_are_sound(scopes, pass) and misses_are_sound(scopes, pass)
+  claim visits_are_sound(scopes, pass) and visits_reset_misses(scopes, pass)
   claim open_scopes_are_sound(scopes, pass, open)
   claim every scope in open { count_is_sound(scopes, pass, scope) }
   claim every scope in open { numbers_are_sound(scopes, pass, map.closed, scope) }
   claim closed_are_sound(scopes, pass, map.closed)
-  claim missed_scopes_are_sound(scopes, pass, open, map.missed)
+  claim missed_scopes_are_sound(scopes, pass, open, map.missed_scopes)
   claim scopes_are_kept(scopes, map.tree, pass)
   claim not map.was_visited(inner) and scopes.path_of(child) == inner
   claim is_carried(moved, map.tree, from, inner)
@@ -115,7 +115,7 @@ proof fn entering_is_sound<K: Key + Copy + Owned, S: Owned>(
   prove closed_are_sound(scopes, pass, map.closed)
   prove every other: Step<K> { not map.closed.has_step(child, other) }
   prove every other: Step<K> { not has_visited_child(scopes, pass, child, other) }
-  visit_is_sound(map.tree, moved, scopes, pass, map.open, open, map.missed, child)
+  visit_is_sound(map.tree, moved, scopes, pass, map.open, open, map.missed_scopes, child)
 }
 
 // This is why a scope's counts can't overflow.

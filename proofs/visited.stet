@@ -39,9 +39,12 @@ spec fn visits_are_sound<K: Key + Copy + Owned, S: Owned>(scopes: Tree<K, S>, pa
 }
 
 // A scope that the latest pass has visited has no misses.
-spec fn misses_are_sound<K: Key + Copy + Owned, S: Owned>(scopes: Tree<K, S>, pass: Int) -> Bool {
+spec fn visits_reset_misses<K: Key + Copy + Owned, S: Owned>(
+  scopes: Tree<K, S>,
+  pass: Int,
+) -> Bool {
   every id: ScopeId<K, S> {
-    if scopes.visits_of(id) is some(visits) and visits.last_pass == pass { visits.missed == 0 }
+    if scopes.visits_of(id) is some(visits) and visits.last_pass == pass { visits.misses == 0 }
   }
 }
 
@@ -171,7 +174,7 @@ spec fn is_doomed<K: Key + Copy + Owned, S: Owned>(
   any id in missed {
     scopes.visits_of(id) is some(visits)
       and visits.last_pass != pass
-      and visits.missed >= visits.grace
+      and visits.misses >= visits.grace
       and scopes.path_of(id).is_prefix_of(path)
   }
 }
@@ -196,7 +199,7 @@ spec fn has_expired<K: Key + Copy + Owned, S: Owned>(
       if scopes.has(id) and before.visits_of(id) is some(visits) {
         scopes.visits_of(id) == Visits {
           ..visits,
-          missed: visits.missed + Int(missed.has(id) and visits.last_pass != pass),
+          misses: visits.misses + Int(missed.has(id) and visits.last_pass != pass),
         }
       }
     })
