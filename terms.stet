@@ -1,4 +1,4 @@
-// The terms that the claims in visited.stet are written in. They're never compiled.
+// The terms that VisitedMap's claims are written in. They're never compiled.
 
 part of visited
 

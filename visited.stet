@@ -4,7 +4,7 @@
 pub module
 
 part open, hold, closed, expiry, terms
-part proofs/visited, proofs/entering, proofs/moves, proofs/close
+part proofs/invariants, proofs/entering, proofs/moves, proofs/expiry, proofs/close
 
 import ./tree { ScopeId, Tree, Visits }
 

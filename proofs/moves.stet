@@ -1,6 +1,73 @@
-// Lemmas for the laws in proved.stet, on what moves leave alone.
+// Lemmas on what a move carries along, and what it leaves alone.
 
 part of visited
+
+proof fn open_scopes_survive_a_move<K: Key + Copy + Owned, S: Owned>(
+  before: Tree<K, S>,
+  after: Tree<K, S>,
+  pass: Int,
+  closed: Closed<K, S>,
+  open: [OpenScope<K, S>],
+  moved: ScopeId<K, S>,
+) {
+  require open.size > 0 and after.has_only_moved(before, moved, open[open.size - 1].id)
+  require visits_are_sound(before, pass) and not is_visited(before, pass, moved)
+  require open_scopes_are_sound(before, pass, open)
+  require every scope in open { count_is_sound(before, pass, scope) }
+  require every scope in open { numbers_are_sound(before, pass, closed, scope) }
+  require closed_are_sound(before, pass, closed)
+
+  claim visits_are_sound(after, pass) and open_scopes_are_sound(after, pass, open)
+  claim every scope in open { count_is_sound(after, pass, scope) }
+  claim every scope in open { numbers_are_sound(after, pass, closed, scope) }
+  claim closed_are_sound(after, pass, closed)
+  claim every id: ScopeId<K, S> {
+    if is_visited(before, pass, id) { after.path_of(id) == before.path_of(id) }
+  }
+
+  visited_are_outside(before, pass, moved)
+  prove every id: ScopeId<K, S> {
+    every step: Step<K> {
+      has_visited_child(after, pass, id, step) == has_visited_child(before, pass, id, step)
+    }
+  } by {
+    visited_child_stays(before, after, pass, id, step)
+    visited_child_stays(after, before, pass, id, step)
+  }
+}
+
+// The states and records that were at `from` and below it are now at `to` and below it.
+spec fn is_carried<K: Key + Copy + Owned, S: Owned>(
+  after: Tree<K, S>,
+  before: Tree<K, S>,
+  from: [Step<K>],
+  to: [Step<K>],
+) -> Bool {
+  every path: List<Step<K>> {
+    if to.is_prefix_of(path) {
+      identical(after.state_at(path), before.state_at(from + path[to.size..]))
+        and after.visits_at(path) == before.visits_at(from + path[to.size..])
+    } else if from.is_prefix_of(path) {
+      after.locate(path) is none
+    } else {
+      identical(after.state_at(path), before.state_at(path))
+        and after.visits_at(path) == before.visits_at(path)
+    }
+  }
+}
+
+proof fn scopes_are_carried<K: Key + Copy + Owned, S: Owned>(
+  after: Tree<K, S>,
+  before: Tree<K, S>,
+  from: [Step<K>],
+  to: [Step<K>],
+) {
+  require (identical(after, before) and from == to) or after.has_moved_paths(before, from, to)
+  require after.has_every_scope(before)
+  require every id: ScopeId<K, S> { after.visits_of(id) == before.visits_of(id) }
+
+  claim is_carried(after, before, from, to)
+}
 
 // Whatever has moved, a path that's in both maps leads to the same scope.
 proof fn same_path_is_same_scope<K: Key + Copy + Owned, S: Owned>(
