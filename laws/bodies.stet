@@ -138,7 +138,6 @@ pub fn catch_in_a_pass(edit map: Counts, earlier: [Call], key: Text, calls: List
   make_balanced_calls(edit map, earlier)
   run = run_in_scope(edit map, key, Body { calls, ending: :give_up })
   proof only_moves_change_paths(run.last, old map)
-  prove every path: Route { map.was_visited(path) == run.last.was_visited(path) }
   proof visited.current_scope_is_sound(run.last)
   prove every unfinished: Route {
     if unfinished.size > 0 and unfinished.is_prefix_of(run.last.current_path()) {

@@ -47,10 +47,7 @@ pub fn is_numbered_in_order(edit map: Counts, outer: Route, actions: [Action]) -
 
     here = map.path()
     proof visited.visited_is_not_in_closed(map, here)
-    prove if here == outer { map.next_number() == count } by {
-      prove not map.was_used(here + [:nth(map.next_number())])
-      prove not map.was_used(outer + [:nth(count)])
-    }
+    prove if here == outer { map.next_number() == count }
 
     if action is :call(:enter_next | :skip_next) and here == outer { count += 1 }
     take_action(edit map, action)

@@ -117,7 +117,6 @@ fn make_calls_before_ending(edit map: Counts, calls: [Call], is_cut_short: Bool)
 fn leave_to_depth(edit map: Counts, depth: Size) {
   while map.path().size > depth {
     invariant map.current_path().is_prefix_of((old map).current_path())
-    invariant map.current_path().size >= min(depth, (old map).current_path().size)
     decreases map.current_path().size
 
     proof visited.current_scope_is_sound(map)
@@ -200,7 +199,6 @@ fn close_unopened(edit map: Counts, top: Route) {
   claim never panics
   claim terminates
 
-  proof visited.open_scopes_are_on_the_path(map, top.size)
   _ = map.close(top)
 }
 

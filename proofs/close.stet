@@ -3,7 +3,7 @@
 part of visited
 
 // The open scope at each depth is on the way to the current one.
-internal proof fn open_scopes_are_on_the_path<K: Key + Copy + Owned, S: Owned>(
+proof fn open_scopes_are_on_the_path<K: Key + Copy + Owned, S: Owned>(
   map: VisitedMap<K, S>,
   depth: Int,
 ) {
@@ -114,6 +114,8 @@ proof fn cut_spares_the_rest<K: Key + Copy + Owned, S: Owned>(
     if before.child_of(id, step) is some(child) {
       prove before.path_of(child) == before.path_of(id) + [step]
       prove before.locate(before.path_of(child)) == child
+
+      // A child is only cut if it's the top of the cut, or its parent is cut too.
       prove before.is_within(child, top) == (child == top or before.is_within(id, top))
       visited_child_stays(after, before, pass, id, step)
       if after.has(child) { visited_child_stays(before, after, pass, id, step) }
@@ -185,7 +187,6 @@ internal proof fn visited_is_not_in_closed<K: Key + Copy + Owned, S: Owned>(
     if outer.is_prefix_of(path) { not map.was_closed(outer) }
   } by {
     prefix_was_visited(map, path, outer.size)
-    prove map.was_visited(outer)
   }
 }
 
