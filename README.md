@@ -1,13 +1,26 @@
 # visited
 
-A map for programs that redraw or rerun in passes, such as an interface that's rebuilt in every
-frame. It keeps each entry's state under its nested key for as long as passes keep asking for it,
-and then hands the state back for you to clean up. Only Stet programs can call it, since it's
-generic.
+This is a Stet package for programs that redraw or rerun in passes. An interface that's rebuilt in
+every frame, for example, still needs somewhere to remember its scroll positions and open panels.
+The package's `VisitedMap` keeps each of those states for as long as passes keep asking for it, and
+then hands it back for you to clean up. Only Stet programs can call it, since it's generic.
 
-Add it to a Stet program with `stet add PATH-TO-THIS-FOLDER local/visited`.
+In each *pass*, your code enters nested *scopes*, by key or by order of appearance, and asks each
+for its *state*. The steps that lead to a scope are its *path*, and a path with its state is an
+*entry*. When a pass no longer visits a scope, its entry *lapses*, and ending the pass returns it.
 
-```stet
+## A first program
+
+You need `stet` on your PATH, and a copy of this folder. Run these commands from that folder. They
+make a program in a new temporary folder, add this package to it, and run it.
+
+```sh
+package=$PWD
+cd "$(mktemp -d)"
+stet new panels tool empty
+cd panels
+stet add "$package" local/visited
+cat > src/main.stet <<'END'
 import local/visited { VisitedMap }
 
 data Panel { frames_shown: Int = 0 }
@@ -33,10 +46,33 @@ fn main() {
   draw(edit panels, ["search", "inbox"])
   draw(edit panels, ["inbox"])  // This prints "/search closed after 2 frames".
 }
+END
+stet run src/main.stet
 ```
 
-[demo/main.stet](demo/main.stet) is a longer example, with nesting, a collapsed folder, a grace
-period and an abandoned frame.
+The last command prints `/search closed after 2 frames`. Both panels kept their counts when they
+changed places, and the third pass handed back the one that it didn't draw.
+
+To run the other examples on this page, put each in src/main.stet and repeat the last command.
+[demo/main.stet](demo/main.stet) is a longer one, with nesting, a collapsed folder, a grace period
+and an abandoned frame. In this package's folder, `stet run demo/main.stet` runs it.
+
+## When an entry lapses
+
+An entry lapses at the end of the first pass that misses it, unless you've asked to keep it longer.
+You can *skip* a scope, which visits it and keeps everything inside it, or give it a *grace*, which
+is a number of misses that it survives. Children are handed back before their parents.
+
+A pass *misses* a scope if it goes into the scope's parent, doesn't keep the parent's contents, and
+neither enters nor skips the scope. A scope lapses once it has been missed more times since its last
+visit than its grace, which is 0 unless you set it. Everything inside it lapses with it, whatever
+grace that had. So while a scope is skipped, or absent within its grace, nothing inside it ages.
+Entries are handed back under their latest paths.
+
+A pass can be *abandoned*, as it is when a failure reaches `run_pass`, and then it misses nothing.
+States that it made or edited stay, and so do its moves and any grace that it set. So if it lowered
+a grace, the next pass may expire that scope. If the body of a `scope`, a `next_scope` or a
+`named_scope` fails and you catch that, the scope keeps the contents that the body hadn't reached.
 
 ## Dragging a tab
 
@@ -117,10 +153,12 @@ fn main() {
 
 ## Calls
 
-A key can be of any type that a Map's can, and a name has the same type. A state can be any type
-that holds no borrows, even one that can't be copied, but not one that `must finish`. For several
-kinds of either, use a variant. A function can't fail with `DuplicateKey`s of two key types, so if
-it uses two such maps, catch one.
+A `VisitedMap<K, S>` has keys and names of type K, and states of type S. A key's type has to be one
+that a Map accepts, that can be copied and that owns its data. So `Text` works, but `Str` is
+refused. A state can be of any type that holds no borrows, even one that can't be copied, but not
+one that `must finish`. For several kinds of key or of state, use a variant.
+
+A *body* is the function that you give to `run_pass` or to one of the three kinds of scope.
 
 | Call | What it does |
 |-|-|
@@ -139,10 +177,15 @@ it uses two such maps, catch one.
 | `clear()` | Between passes, removes and returns every entry, children first. Call it at shutdown. |
 | `visited.path_text(path)` | Writes a path for a person to read, as in `/inbox/#0/@doc`. Don't use it as an id: the key "a/b" looks like two steps, "#0" like a number, and "@doc" like a name. |
 
+### Catching a repeated key
+
 You can catch a `DuplicateKey` wherever you ask for a scope, and go on with the pass, as in
 `list.scope(id, draw_row) catch DuplicateKey { path } { … }`. The path says whether the repeat was
 that scope or one inside it. If you catch it around a generic function of your own that passes a
-body on, list it in that body's type, as in `fails DuplicateKey<Text> | E`.
+body on, list it in that body's type, as in `fails DuplicateKey<Text> | E`. A function can't fail
+with `DuplicateKey`s of two key types, so if it uses two such maps, catch one.
+
+### Making the calls by hand
 
 Where closures don't suit, use `begin_pass()`, `enter(key)`, `enter_next()`, `enter_named(name)`,
 `leave()`, and `end_pass()` or `abandon_pass()`. `is_in_pass()` says whether a pass is open. Calls
@@ -151,30 +194,21 @@ that are out of order panic, such as ending a pass with a scope still open.
 A body can use those calls too. It panics if it leaves the scope that it's run in, ends the pass or
 begins another. It may abandon the pass, or stop with scopes still open, but only if it then fails.
 
+### Putting back a copy of the map
+
 A body may put back a copy of the map that was made in that same body. That drops the states made
 since, and brings back those closed since. It mustn't put any other copy or map in its place. That
 usually panics as the body ends, but a map has no identity, so one from another body can go
 unnoticed, even if it's a copy of the same map. For example, two `run_pass` bodies can swap their
 maps if those have begun as many passes.
 
+### Programs that prove their guards
+
 A program that says `must only panic explicitly` has to prove that its calls are in order. For that,
 begin each body with `if not scope.is_in_pass() { panic("…") }`, and repeat the test after you catch
 a body's failure. The prover then no longer knows the depth, so catch those inside `run_pass` or
 `scope`, and not before a `leave` or an `end_pass` of your own. `close` needs no proof, since it
 panics explicitly.
-
-## When an entry lapses
-
-A pass *misses* a scope if it goes into the scope's parent, doesn't keep the parent's contents, and
-neither enters nor skips the scope. A scope lapses once it has been missed more times since its last
-visit than its grace, which is 0 unless you set it. Everything inside it lapses with it, whatever
-grace that had. So while a scope is skipped, or absent within its grace, nothing inside it ages.
-Entries are handed back under their latest paths.
-
-An abandoned pass misses nothing. States that it made or edited stay, and so do its moves and any
-grace that it set. So if it lowered a grace, the next pass may expire that scope. If the body of a
-`scope`, a `next_scope` or a `named_scope` fails and you catch that, the scope keeps the contents
-that the body hadn't reached.
 
 ## Speed
 
@@ -208,9 +242,9 @@ and 8 ms if all of them moved to another list.
 
 ## What's proved
 
-These are proved for Text keys and Int states. Each call's own claims are in
-[visited.stet](visited.stet), and the laws about several calls are in [proved.stet](proved.stet) and
-[laws/](laws).
+The compiler proves these rules, for Text keys and Int states. Each call's own claims are in
+[visited.stet](visited.stet). The laws about several calls are in [laws/](laws), and
+[proved.stet](proved.stet) lists the ones behind each rule.
 
 - An entry that a pass visits keeps its state, whichever other scopes the pass enters or moves, and
   in whatever order, unless you close it. Editing one entry's state changes no other.
@@ -240,15 +274,15 @@ These are proved for Text keys and Int states. Each call's own claims are in
 - `run_pass` ends the pass as `end_pass` does if the body returns, and expires nothing if it fails.
 - Calls that are in order end, and don't panic, unless a map begins more than 2^63 - 1 passes.
 
-**Where the proofs stop.**
+### Where the proofs stop
 
 - A claim of your own that rests on these has them proved again, for your own types. The claim that
   beginning a pass and abandoning it leaves the states the same is checked for these keys: `Text`,
   `Int`, `Size`, `Bool`, `Char`, `u8`, `u16`, `u32`, `u64`, `i8`, `i16`, `i32`, `i128`, `Int?`,
   `u8?`, `List<u8>`, `[u8; 4]`, `(Int, Text)`, one record and two variants. With other types of key,
   or other claims, the proof may fail inside this package, which would stop your release.
-  [slow/key_types.sh](slow/key_types.sh) checks that list, and the scripts in test/ check `Text`,
-  `u8` and `i8`.
+  [slow/key_types.sh](slow/key_types.sh) checks that list, and
+  [test/key_types.sh](test/key_types.sh) checks `Text`, `u8` and `i8`.
 - The rules about `run_pass` and the three kinds of scope are proved for a body that makes its calls
   by hand, and then returns, fails, or abandons the pass and fails. A body that calls `close` or
   runs another body is only tested. That includes a `scope` inside `run_pass`, as in the examples
@@ -263,16 +297,49 @@ These are proved for Text keys and Int states. Each call's own claims are in
   `make` does besides calling the map. Like a Map, it runs out of memory at 2^32 - 1 scopes, which
   is why your release lists the opt-out `out_of_memory`.
 
-**Checked on every call.** The order of calls, that a scope has been left before it's closed, that a
-body stays in its scope and its pass, and that a grace isn't negative. That these checks stop a
-misuse is only tested, and they [can miss](#calls) a body that replaces its map.
+### What's checked on every call
 
-**Only tested.** `path_text`, the text of a `DuplicateKey`, and that a body's result or failure
-reaches its caller unchanged. The tests also compare the map with a plain model over random passes,
-which move and close scopes and mix calls by hand with nested bodies that fail partway. And they try
-one state that's 100,000 scopes deep, 50,000 siblings, record keys, and states that can't be copied.
-A script runs the examples above in a program of its own, and proves a claim there that rests on
-this package's. Another proves the guards of a program that makes every call. Two more check that
-moves and closes among 100,000 siblings are fast, and one that a development build doesn't slow down
-as the map grows. The limit on memory is tested by a script, and by weighing the map after rows have
-come and gone in random ways. A last script catches a repeat at each call that runs a body.
+The map checks that calls are in order, that a scope has been left before it's closed, that a body
+stays in its scope and its pass, and that a grace isn't negative. That these checks stop a misuse is
+only tested, and they [can miss](#putting-back-a-copy-of-the-map) a body that replaces its map.
+
+## What's only tested
+
+Only tests cover `path_text`, the text of a `DuplicateKey`, and that a body's result or failure
+reaches its caller unchanged. They also try a state that's 100,000 scopes deep, 50,000 siblings,
+record keys, and states that can't be copied.
+
+[tests/model.tests](tests/model.tests) compares the map with a plain model over random passes, which
+move and close scopes and mix calls by hand with nested bodies that fail partway.
+[tests/memory.tests](tests/memory.tests) weighs the map after rows have come and gone in random
+ways. These scripts test what only a built program, or one that imports the package, can show.
+
+| Script | What it checks |
+|-|-|
+| [test/readme.sh](test/readme.sh) | The first program's commands run as shown, and each example on this page prints what it says. |
+| [test/catches.sh](test/catches.sh) | A program can catch a repeated key or name at each call that runs a body. |
+| [test/strict_importer.sh](test/strict_importer.sh) | A program that makes every call can prove its guards. |
+| [test/key_types.sh](test/key_types.sh) | A program can prove a claim that rests on this package's, with one-byte keys or with a record as the state. |
+| [test/speed.sh](test/speed.sh) | Moves and closes among 100,000 siblings are fast. |
+| [test/development.sh](test/development.sh) | A development build doesn't slow down as the map grows. |
+| [test/memory.sh](test/memory.sh) | Opening 1,000 folders of 10,000 rows in turn takes under 50 MB. |
+
+## Working on the package
+
+A change has to pass `stet prove --thorough`, and then `stet test --thorough --scripts`. After a
+change to the claims or their proofs, run `slow/key_types.sh` too. [NOTES.md](NOTES.md) has the
+rules that must always hold, and a few smaller ones that this page leaves out.
+
+| Where | What's there |
+|-|-|
+| visited.stet | It has the map and all of its public calls. |
+| open.stet, hold.stet, closed.stet, expiry.stet | These parts of it enter a scope, hold a body in its scope, remember what a pass has closed, and expire what it missed. |
+| tree.stet, arena.stet | These store the scopes. Each has its own tests beside it. |
+| terms.stet | It defines the terms that the map's claims are written in. |
+| proved.stet, laws/ | These state the laws about several calls. |
+| proofs/ | It has the invariants, the lemmas, and the means by which a law makes arbitrary calls. Stet saves its long searches in proofs/found/. |
+| tests/ | It has the tests that are written in Stet, a file for each subject. They share helpers.tests, and plain `stet test` runs them. |
+| test/ | It has the shell scripts above, which only run with `--scripts`. They share common.sh. |
+| load/ | It has the programs that those scripts build to test time and memory. |
+| slow/ | It has the script that takes too long to run on every change. |
+| bench/ | It has the benchmark, which only reports its times. Build it with `stet build bench/main.stet -o tmp/bench`, since `stet run` doesn't optimize. |

@@ -1,21 +1,32 @@
 #!/bin/sh
-# Adds the package to a new program, and runs the README's examples there. That program has no
-# claims of its own, so its `stet prove` has to pass with nothing to prove, which a `proved require`
-# on a `pub` function of ours would prevent.
+# Runs the README's commands as they're shown, and then its other examples in the program that they
+# make. That program has no claims of its own, so its `stet prove` has to pass with nothing to prove,
+# which a `proved require` on a `pub` function of ours would prevent.
 . test/common.sh
 
-new_importer
-
-# Takes an example's number, and what it should print.
-check_example() {
-  awk -v wanted="$1" '/^```/ { inside = /stet/ && ++count == wanted; next } inside' \
-    "$package/README.md" > src/main.stet
-  stet prove > "$work/report" 2>&1 || { cat "$work/report"; exit 1; }
-  if grep '^Proved' "$work/report"; then exit 1; fi
-  test "$(stet run src/main.stet)" = "$2"
+# Prints one of the README's blocks of code. Takes its language, and its number among those.
+block() {
+  awk -v fence="\`\`\`$1" -v wanted="$2" \
+    '/^```/ { inside = $0 == fence && ++count == wanted; next } inside' "$package/README.md"
 }
 
-check_example 1 "/search closed after 2 frames"
-check_example 2 "/left/@doc is scrolled to 30
+# Takes what the program should print.
+check_program() {
+  stet prove > "$work/report" 2>&1 || { cat "$work/report"; exit 1; }
+  if grep '^Proved' "$work/report"; then exit 1; fi
+  test "$(stet run src/main.stet)" = "$1"
+}
+
+# The commands make a temporary folder, and leave this script in the program's.
+export TMPDIR="$work"
+block sh 1 > "$work/commands"
+. "$work/commands" > "$work/printed"
+test "$(tail -n 1 "$work/printed")" = "/search closed after 2 frames"
+check_program "/search closed after 2 frames"
+
+block stet 1 > src/main.stet
+check_program "/left/@doc is scrolled to 30
 /right/@doc is scrolled to 40"
-check_example 3 "/report/scroll was at 40"
+
+block stet 2 > src/main.stet
+check_program "/report/scroll was at 40"
