@@ -3,7 +3,7 @@
 part of visited
 
 // The open scope at each depth is on the way to the current one.
-proof fn open_scopes_are_on_the_path<K: Key + Copy + Owned, S: Owned>(
+internal proof fn open_scopes_are_on_the_path<K: Key + Copy + Owned, S: Owned>(
   map: VisitedMap<K, S>,
   depth: Int,
 ) {
