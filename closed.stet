@@ -11,11 +11,11 @@ type Closed<K: Key + Copy + Owned, S: Owned> {
 }
   claim if @steps.is_empty() { @names.is_empty() }
 
+// There are never names without steps, so one test is enough.
+inline fn Closed.is_empty(self) -> Bool { @steps.is_empty() }
+
 // Whether the pass has used up this step from this parent, on a scope that it has since closed.
-inline fn Closed.has(self, parent: ScopeId<K, S>, step: Step<K>) -> Bool {
-  // This is asked for every scope that's entered, and most passes close nothing, so they're spared
-  // the lookups. There are never names without steps.
-  if @steps.is_empty() { return false }
+fn Closed.has(self, parent: ScopeId<K, S>, step: Step<K>) -> Bool {
   if step is :name(name) { return @names.has(name) }
   @steps.get(parent) is some(steps) and steps.has(step)
 }

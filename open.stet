@@ -69,7 +69,9 @@ inline fn VisitedMap.enter_step(edit self, step: Step<K>) -> Bool {
   }
 
   proof count_is_small(@tree, @pass, @closed, @open[@open.size - 1])
-  if @closed.has(@current().id, step) { return false }
+
+  // Most passes close nothing, and the first test spares them a lookup for every scope.
+  if not @closed.is_empty() and @closed.has(@current().id, step) { return false }
 
   // A name's scope moves here first, unless the pass has visited it. The open scopes have all been
   // visited, so that also stops a scope from moving into itself.
